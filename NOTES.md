@@ -1,0 +1,13 @@
+# Notes
+
+## Open questions
+- SPEC.md doesn't say what a relay does when the hop count is at its largest. It refuses the message, since starting again at 0 would hide a loop.
+- SPEC.md doesn't say whether a relay drops a message that it can see is damaged, as when a stored sum is too large to be real. It passes the message on, still failing, like any other damaged message.
+
+## Rules that must always hold
+1. Putting off the reduction never changes a checksum, however long the message is and even if every byte is 255.
+2. Patching an intact message gives exactly the checksum that summing it afresh would.
+3. A message that was failing its check still fails after a relay patches it, wherever the damage is.
+4. A relay raises the hop count by one and leaves the payload alone. If it refuses a message, it changes nothing.
+5. Position matters: one changed byte is noticed, and so are two different bytes that changed places.
+6. A patch costs the same however large the payload is.
