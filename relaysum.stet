@@ -4,7 +4,7 @@
 
 pub module
 
-import ./plain
+import ./deferred
 
 // The largest prime that fits in 32 bits. Each byte of a message that's shorter than this has a
 // weight of its own in the second sum.
@@ -23,7 +23,7 @@ pub const empty: Checksum = Checksum { low: 1, high: 0 }
 pub fn sum(bytes: [u8]) -> Checksum { empty.extended(bytes) }
 
 // Returns the checksum of the bytes so far followed by these, for a message that comes in pieces.
-pub fn Checksum.extended(self, bytes: [u8]) -> Checksum { plain.extended(self, bytes) }
+pub fn Checksum.extended(self, bytes: [u8]) -> Checksum { deferred.extended(self, bytes) }
 
 // Returns the checksum as one number to store or send, with `high` in its upper half.
 pub fn Checksum.bits(self) -> u64 {

@@ -1,0 +1,35 @@
+import random
+
+// Starting here, on bytes that are all 255, takes every sum as high as it can go.
+const largest = Checksum { low: modulus - 1, high: modulus - 1 }
+
+fn noise(size: Size, seed: Int) -> List<u8> {
+  var rng = random.new(seed)
+  List.filled_by(size, _ => u8(rng.below(256)))
+}
+
+test "every size up to two tiles and two rows agrees with the plain version" {
+  size = 2 * tile_size + 2 * row_size
+  for bytes in [noise(size, 1), List.filled(size, u8(255))] {
+    for end in 0..=size {
+      expect extended(largest, bytes[..end]) == plain.extended(largest, bytes[..end])
+    }
+  }
+}
+
+test "sizes around the end of a block agree with the plain version" {
+  size = each(1, 2) * block_size + each(-row_size, -1, 0, 1, row_size, tile_size + row_size + 1)
+  for bytes in [noise(size, 2), List.filled(size, u8(255))] {
+    expect extended(largest, bytes) == plain.extended(largest, bytes)
+  }
+}
+
+test "it doesn't matter when the sums are reduced" (
+  start: Checksum,
+  size: u16,
+  run: u16,
+  seed: Int,
+) {
+  bytes = noise(size, seed)
+  expect extended(start, bytes, run_size: Int(run) + 1) == plain.extended(start, bytes)
+}
