@@ -4,8 +4,14 @@ import ./relaysum { Checksum, Sum, modulus }
 
 // Reduces both sums after every byte.
 pub fn extended(start: Checksum, bytes: [u8]) -> Checksum {
+  claim result.low == (start.low + bytes.sum()) % modulus
+  claim result.high == (start.high + start.low * bytes.size + weighted(bytes)) % modulus
+
   var low = Int(start.low), high = Int(start.high)
-  for byte in bytes {
+  for at, byte in bytes {
+    invariant low == (start.low + bytes[..at].sum()) % modulus
+    invariant high == (start.high + start.low * at + weighted(bytes[..at])) % modulus
+
     low = (low + byte) % modulus
     high = (high + low) % modulus
   }
@@ -14,3 +20,31 @@ pub fn extended(start: Checksum, bytes: [u8]) -> Checksum {
 }
 
 pub fn sum(bytes: [u8]) -> Checksum { extended(Checksum { low: 1, high: 0 }, bytes) }
+
+// The sum of the bytes, where the last counts once, the one before it twice, and so on.
+pub spec fn weighted(bytes: [u8]) -> Int {
+  claim result >= 0
+
+  if bytes.size == 0 { 0 } else { weighted(bytes[..bytes.size - 1]) + bytes.sum() }
+}
+
+pub proof fn weighted_join(front: [u8], back: [u8]) {
+  claim weighted(front + back) == weighted(front) + front.sum() * back.size + weighted(back)
+
+  if back.size > 0 { weighted_join(front, back[..back.size - 1]) }
+}
+
+// What a field and the bytes on each side of it add to the two sums.
+pub proof fn split_in_three(bytes: [u8], at: Int, end: Int) {
+  require 0 <= at <= end <= bytes.size
+  claim bytes.sum() == bytes[..at].sum() + bytes[at..end].sum() + bytes[end..].sum()
+  claim weighted(bytes)
+    == weighted(bytes[..at])
+      + bytes[..at].sum() * (bytes.size - at)
+      + weighted(bytes[at..end])
+      + bytes[at..end].sum() * (bytes.size - end)
+      + weighted(bytes[end..])
+
+  weighted_join(bytes[..at], bytes[at..])
+  weighted_join(bytes[at..end], bytes[end..])
+}

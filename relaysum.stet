@@ -5,6 +5,7 @@
 pub module
 
 import ./deferred
+import ./patch
 
 // The largest prime that fits in 32 bits. Each byte of a message that's shorter than this has a
 // weight of its own in the second sum.
@@ -24,6 +25,26 @@ pub fn sum(bytes: [u8]) -> Checksum { empty.extended(bytes) }
 
 // Returns the checksum of the bytes so far followed by these, for a message that comes in pieces.
 pub fn Checksum.extended(self, bytes: [u8]) -> Checksum { deferred.extended(self, bytes) }
+
+// Returns the checksum of a message of `message_size` bytes, once the field that starts at `at` has
+// changed from `old_bytes` to `new_bytes`. The time depends only on the field's size.
+//
+// Pass the bytes that the field really held, and not the ones that it should have held. Then a
+// checksum that was wrong stays wrong.
+pub inline fn Checksum.patched(
+  self,
+  old_bytes: [u8],
+  new_bytes: [u8],
+  at: Size,
+  message_size: Size,
+) -> Checksum {
+  require new_bytes.size == old_bytes.size, at + old_bytes.size <= message_size
+  claim patch.is_corrected(self, result, old_bytes, new_bytes, message_size - at - old_bytes.size)
+  claim never panics
+  claim never allocates
+
+  patch.corrected(self, old_bytes, new_bytes, message_size - at - old_bytes.size)
+}
 
 // Returns the checksum as one number to store or send, with `high` in its upper half.
 pub fn Checksum.bits(self) -> u64 {
