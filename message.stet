@@ -1,0 +1,107 @@
+// The messages that travel along the conveyor. Numbers are big-endian.
+//
+//   bytes 0 to 7    the checksum of everything after it, as `Checksum.bits` gives it
+//   bytes 8 and 9   the hop count
+//   the rest        the payload, of any size
+//
+// All that a relay changes is at the front, so it touches ten bytes however long the message is.
+
+pub module
+
+import ./plain
+import ./laws
+import ./relaysum { Checksum }
+
+const checksum_size = 8
+
+pub const header_size = checksum_size + 2
+pub const max_hops = 65_535
+
+pub data Contents { hops: u16, payload: [u8] }
+pub type OpenError = too_short | damaged
+pub type RelayError = too_short | too_many_hops
+
+OpenError is Shown {
+  fn text(self) -> Text {
+    match self {
+      :too_short => "the message is shorter than its header"
+      :damaged => "the message doesn't match its checksum"
+    }
+  }
+}
+
+RelayError is Shown {
+  fn text(self) -> Text {
+    match self {
+      :too_short => "the message is shorter than its header"
+      :too_many_hops => "the message has already made {max_hops} hops"
+    }
+  }
+}
+
+// What it means for a message to pass its check, by the checksum's plain definition.
+pub spec fn is_intact(bytes: [u8]) -> Bool {
+  bytes.size >= header_size
+    and Checksum.from_bits(bytes.load_be64(0)) == plain.sum(bytes[checksum_size..])
+}
+
+// Returns a message that has made no hops.
+pub fn seal(payload: [u8]) -> List<u8> {
+  claim result.size == header_size + payload.size
+  claim result.load_be16(checksum_size) == 0 and result[header_size..] == payload
+  tested claim is_intact(result)
+
+  var bytes = List.filled(header_size, u8(0))
+  bytes.extend(payload)
+  checksum = relaysum.sum(bytes[checksum_size..])
+  bytes.store_be64(0, checksum.bits())
+  bytes
+}
+
+// Checks a message, which reads all of it. The payload that it returns is borrowed from `bytes`.
+pub fn open(bytes: [u8]) -> Contents fails OpenError {
+  claim if succeeds {
+    result.hops == bytes.load_be16(checksum_size) and result.payload == bytes[header_size..]
+  }
+
+  tested claim succeeds == is_intact(bytes)
+
+  if bytes.size < header_size { fail :too_short }
+  if bytes.load_be64(0) != relaysum.sum(bytes[checksum_size..]).bits() { fail :damaged }
+  Contents { hops: bytes.load_be16(checksum_size), payload: bytes[header_size..] }
+}
+
+// Raises the hop count and corrects the checksum, without reading the payload. So it passes on a
+// damaged message too, which `open` still refuses.
+pub fn relay(edit bytes: [u8]) fails RelayError {
+  claim is_intact(bytes) == is_intact(old bytes)
+  claim succeeds == (bytes.size >= header_size and (old bytes).load_be16(checksum_size) < max_hops)
+  claim if succeeds {
+    bytes.load_be16(checksum_size) == (old bytes).load_be16(checksum_size) + 1
+      and bytes[header_size..] == (old bytes)[header_size..]
+  } else {
+    bytes == old bytes
+  }
+
+  claim never panics
+  claim never allocates
+
+  if bytes.size < header_size { fail :too_short }
+  hops = bytes.load_be16(checksum_size)
+  if hops == max_hops { fail :too_many_hops }
+
+  spec before = bytes[checksum_size..]
+  stored = Checksum.from_bits(bytes.load_be64(0))
+  bytes.store_be16(checksum_size, hops + 1)
+  spec after = bytes[checksum_size..]
+
+  // A stored number that no message could have is left as it is, and so goes on failing.
+  checksum = stored else return
+  patched = checksum.patched(hops.be_bytes(), (hops + 1).be_bytes(), 0, bytes.size - checksum_size)
+  prove before[0..2] == hops.be_bytes() and after[0..2] == (hops + 1).be_bytes()
+  proof laws.patch_is_right_only_if_it_was(checksum, before, after, 0, 2)
+  prove (patched == plain.sum(after)) == (checksum == plain.sum(before))
+  bytes.store_be64(0, patched.bits())
+  prove bytes[checksum_size..] == after
+  prove Checksum.from_bits(bytes.load_be64(0)) == patched
+}
