@@ -2,8 +2,8 @@
 //
 // The laws sum with plain.stet, which is the checksum's definition.
 
-import ./plain
-import ./relaysum { Checksum }
+import ./plain { weighted }
+import ./relaysum { Checksum, modulus }
 
 // Patching a message's checksum gives the changed message's, and patching any other checksum
 // doesn't. The two messages are the same outside the field.
@@ -21,4 +21,36 @@ pub proof fn patch_is_right_only_if_it_was(
 
   plain.split_in_three(before, at, end)
   plain.split_in_three(after, at, end)
+}
+
+// Damage to one byte always shows, in a message of any size.
+pub proof fn changed_byte_is_noticed(bytes: [u8], at: Size, wrong: u8) {
+  require at < bytes.size, wrong != bytes[at]
+  claim plain.sum(bytes.with_item_at(at, wrong)) != plain.sum(bytes)
+}
+
+// Position matters: it shows when two different bytes change places, if they're less than the
+// modulus apart.
+pub proof fn swap_is_noticed(bytes: [u8], first: Size, second: Size) {
+  require first < second < bytes.size, second - first < modulus, bytes[first] != bytes[second]
+  claim plain.sum(bytes.with_item_at(first, bytes[second]).with_item_at(second, bytes[first]))
+    != plain.sum(bytes)
+
+  weighted_with_item(bytes, first, bytes[second])
+  weighted_with_item(bytes.with_item_at(first, bytes[second]), second, bytes[first])
+  modulus_has_no_small_factor((Int(bytes[first]) - bytes[second]).abs(), second - first)
+}
+
+proof fn weighted_with_item(bytes: [u8], at: Int, byte: u8) {
+  require 0 <= at < bytes.size
+  claim weighted(bytes.with_item_at(at, byte))
+    == weighted(bytes) + (byte - bytes[at]) * (bytes.size - at)
+
+  plain.split_in_three(bytes, at, at + 1)
+  plain.split_in_three(bytes.with_item_at(at, byte), at, at + 1)
+}
+
+proof fn modulus_has_no_small_factor(difference: Int, distance: Int) {
+  require 1 <= difference <= 255, 1 <= distance < modulus
+  claim difference * distance % modulus != 0 by { cases difference }
 }
