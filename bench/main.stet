@@ -1,0 +1,83 @@
+// Checks and times the package at full size: a gigabyte summed, and a hundred million patches.
+
+import /deferred { max_run }
+import /message
+import /plain
+import /relaysum { Checksum, modulus }
+
+const gigabyte = 1 << 30
+const patch_count = 100_000_000
+
+// "In seconds", with room for a slow machine.
+const time_limit = 20s
+
+fn check(holds: Bool, rule: Str) {
+  if not holds { panic("this doesn't hold: {rule}") }
+}
+
+fn timed<T, E>(job: Str, work: fn() -> T fails E) -> T fails E {
+  start = Clock.monotonic()
+  answer = work()
+  elapsed = Clock.monotonic() - start
+  Console.print("{job}: {elapsed}")
+  check(elapsed < time_limit, "{job} takes less than {time_limit}")
+  answer
+}
+
+// From the largest sums, a run of 255s comes as close to overflow as anything can.
+fn sum_largest_bytes() {
+  bytes = List.filled(gigabyte, u8(255))
+  largest = Checksum { low: modulus - 1, high: modulus - 1 }
+  fast = timed("summing a gigabyte of 255s", () => largest.extended(bytes))
+  check(fast == plain.extended(largest, bytes), "a gigabyte of 255s has the plain sums")
+
+  past_one_run = bytes[..max_run + 1]
+  check(
+    largest.extended(past_one_run) == plain.extended(largest, past_one_run),
+    "one byte more than a run has the plain sums",
+  )
+}
+
+fn varied_bytes(size: Size) -> List<u8> {
+  List.filled_by(size, i => u8.wrap((u64(i) *% 0x9e37_79b9_7f4a_7c15) >> 56))
+}
+
+// Rewrites four-byte fields all over the message, and then sums it afresh.
+fn sum_and_patch_varied_bytes() {
+  var bytes = varied_bytes(gigabyte)
+  var checksum = timed("summing a gigabyte of varied bytes", () => relaysum.sum(bytes))
+  check(checksum == plain.sum(bytes), "a gigabyte of varied bytes has the plain sums")
+
+  timed("a hundred million patches to a gigabyte", () => {
+    for i in 0..patch_count {
+      at = i * 10
+      field = u32(i).be_bytes()
+      checksum = checksum.patched(bytes[at..at + 4], field, at, bytes.size)
+      bytes[at..at + 4].copy_from(field)
+    }
+  })
+
+  check(checksum == relaysum.sum(bytes), "the patched checksum is the fresh one")
+}
+
+// A message can only make so many hops, so it gets its first header back for each trip.
+fn relay_many_times(payload_size: Size) {
+  hops_per_trip = 50_000
+  var bytes = message.seal(varied_bytes(payload_size))
+  header = copy bytes[..message.header_size]
+  timed("a hundred million hops with a payload of {payload_size.with_commas()} bytes", () => {
+    for _ in 0..patch_count / hops_per_trip {
+      bytes[..message.header_size].copy_from(header)
+      for _ in 0..hops_per_trip { message.relay(edit bytes) }
+    }
+  })
+
+  check(message.open(bytes).hops == hops_per_trip, "every hop is counted")
+}
+
+fn main() {
+  sum_largest_bytes()
+  sum_and_patch_varied_bytes()
+  relay_many_times(16)
+  relay_many_times(gigabyte)
+}
