@@ -45,9 +45,6 @@ proof fn weighted_with_item(bytes: [u8], at: Int, byte: u8) {
   require 0 <= at < bytes.size
   claim weighted(bytes.with_item_at(at, byte))
     == weighted(bytes) + (byte - bytes[at]) * (bytes.size - at)
-
-  plain.split_in_three(bytes, at, at + 1)
-  plain.split_in_three(bytes.with_item_at(at, byte), at, at + 1)
 }
 
 proof fn modulus_has_no_small_factor(difference: Int, distance: Int) {

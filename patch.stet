@@ -47,7 +47,6 @@ fn corrected_in_pieces(
 
   var checksum = start, at = 0
   while at < old_bytes.size {
-    invariant 0 <= at <= old_bytes.size
     invariant is_corrected(
       start,
       checksum,

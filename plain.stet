@@ -9,7 +9,10 @@ pub fn extended(start: Checksum, bytes: [u8]) -> Checksum {
 
   var low = Int(start.low), high = Int(start.high)
   for at, byte in bytes {
+    // Reducing as we go gives the remainders of the exact sums so far.
     invariant low == (start.low + bytes[..at].sum()) % modulus
+
+    // The first sum's starting value has been added to the second once for each byte.
     invariant high == (start.high + start.low * at + weighted(bytes[..at])) % modulus
 
     low = (low + byte) % modulus
@@ -45,6 +48,7 @@ pub proof fn split_in_three(bytes: [u8], at: Int, end: Int) {
       + bytes[at..end].sum() * (bytes.size - end)
       + weighted(bytes[end..])
 
+  // Split off what's before the field, and then what's after it.
   weighted_join(bytes[..at], bytes[at..])
   weighted_join(bytes[at..end], bytes[end..])
 }
