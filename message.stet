@@ -10,7 +10,7 @@ pub module
 
 import ./plain
 import ./laws
-import ./relaysum { Checksum }
+import ./relaysum { Checksum, modulus }
 
 const checksum_size = 8
 
@@ -73,7 +73,39 @@ pub fn open(bytes: [u8]) -> Contents fails OpenError {
 
 // Raises the hop count and corrects the checksum, without reading the payload. So it passes on a
 // damaged message too, which `open` still refuses.
-pub fn relay(edit bytes: [u8]) fails RelayError {
+pub inline fn relay(edit bytes: [u8]) fails RelayError {
+  tested claim is_intact(bytes) == is_intact(old bytes)
+  tested claim succeeds
+    == (bytes.size >= header_size and (old bytes).load_be16(checksum_size) < max_hops)
+  tested claim if succeeds {
+    bytes.load_be16(checksum_size) == (old bytes).load_be16(checksum_size) + 1
+      and bytes[header_size..] == (old bytes)[header_size..]
+  } else {
+    bytes == old bytes
+  }
+
+  claim never panics
+  claim never allocates
+
+  // Nearly always, only the hop count's last byte goes up. That adds 1 to the first sum, and 1 to
+  // the second for each byte from there to the end, and neither reaches the modulus.
+  if bytes.size >= header_size {
+    last_hop_byte = bytes[header_size - 1]
+    high = bytes.load_be32(0) + bytes.size - (header_size - 1)
+    low = bytes.load_be32(4)
+    if last_hop_byte < 255 and high < modulus and low < modulus - 1 {
+      bytes.store_be32(0, u32(high))
+      bytes.store_be32(4, low + 1)
+      bytes[header_size - 1] = last_hop_byte + 1
+      return
+    }
+  }
+
+  relay_by_patching(edit bytes)
+}
+
+// Does what `relay` does, for any message.
+fn relay_by_patching(edit bytes: [u8]) fails RelayError {
   claim is_intact(bytes) == is_intact(old bytes)
   claim succeeds == (bytes.size >= header_size and (old bytes).load_be16(checksum_size) < max_hops)
   claim if succeeds {

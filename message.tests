@@ -60,3 +60,17 @@ test "a stored sum that's too large by just the modulus isn't mended by a relay"
   relay(edit bytes)
   expect open(bytes) fails :damaged
 }
+
+// Each sum is on either side of where this hop takes it to the modulus, or is too large to be real.
+test "the short way through a relay agrees with patching, at each of its limits" {
+  var bytes = seal(List.filled(each(0, 300), u8(7)))
+  added = bytes.size - (header_size - 1)
+  bytes.store_be32(0, u32(each(0, modulus - added - 1, modulus - added, modulus - 1, modulus)))
+  bytes.store_be32(4, each(0, 255, modulus - 2, modulus - 1, modulus, u32.max_value()))
+  bytes.store_be16(checksum_size, each(0, 254, 255, 256, max_hops - 1))
+
+  var patched = copy bytes
+  relay(edit bytes)
+  relay_by_patching(edit patched)
+  expect bytes == patched
+}
