@@ -5,6 +5,7 @@
 // a block. Only after a run, when 64 bits could be full, are they reduced.
 
 import ./plain
+import ./rows { Totals }
 import ./relaysum { Checksum, Sum, modulus }
 
 const row_size = 32
@@ -35,37 +36,49 @@ pub proof fn limits_match_the_widths() {
   claim worst_high(modulus - 1, max_run) < 1 << 64 <= worst_high(modulus - 1, max_run + 1)
 }
 
-// The two sums, before they are reduced.
-data Totals { low: u64, high: u64 }
-
 // Tests pass a short `run_size`, so that a small message takes several runs.
 pub type RunSize = Int where 1 <= it <= max_run
 
-pub fn extended(start: Checksum, bytes: [u8], run_size: RunSize = max_run) -> Checksum {
+pub inline fn extended(start: Checksum, bytes: [u8]) -> Checksum {
+  tested claim same as plain.extended
+
+  if bytes.size > rows.max_stretch { return extended_in_runs(start, bytes) }
+  reduced(joined(unreduced(start), rows.stretch_totals(bytes), bytes.size))
+}
+
+fn extended_in_runs(start: Checksum, bytes: [u8], run_size: RunSize = max_run) -> Checksum {
   tested claim same as plain.extended
 
   var checksum = start
   for run in bytes.chunks(run_size) {
-    var totals = Totals { low: checksum.low, high: checksum.high }
-    totals.add(run)
-    checksum = Checksum { low: Sum(totals.low % modulus), high: Sum(totals.high % modulus) }
+    checksum = reduced(joined(unreduced(checksum), run_totals(run), run.size))
   }
 
   checksum
 }
 
-fn Totals.add(edit self, run: [u8]) {
+inline fn unreduced(checksum: Checksum) -> Totals {
+  Totals { low: checksum.low, high: checksum.high }
+}
+
+inline fn reduced(totals: Totals) -> Checksum {
+  Checksum { low: Sum(totals.low % modulus), high: Sum(totals.high % modulus) }
+}
+
+// Returns the sums of two pieces in a row. Each byte of the back adds the front's first sum to the
+// second once more.
+inline fn joined(front: Totals, back: Totals, back_size: Size) -> Totals {
+  Totals { low: front.low + back.low, high: front.high + front.low * u64(back_size) + back.high }
+}
+
+fn run_totals(run: [u8]) -> Totals {
+  var totals = Totals { low: 0, high: 0 }
   rows_end = run.size - run.size % row_size
   for block in run[..rows_end].chunks(block_size) {
-    added = block_totals(block)
-    @high += @low * u64(block.size) + added.high
-    @low += added.low
+    totals = joined(totals, block_totals(block), block.size)
   }
 
-  for byte in run[rows_end..] {
-    @low += byte
-    @high += @low
-  }
+  joined(totals, rows.stretch_totals(run[rows_end..]), run.size - rows_end)
 }
 
 // Sums a block of whole rows, starting from zero.

@@ -8,8 +8,8 @@ fn noise(size: Size, seed: Int) -> List<u8> {
   List.filled_by(size, _ => u8(rng.below(256)))
 }
 
-test "every size up to two tiles and two rows agrees with the plain version" {
-  size = 2 * tile_size + 2 * row_size
+test "every size up to a stretch and two rows agrees with the plain version" {
+  size = rows.max_stretch + 128
   for bytes in [noise(size, 1), List.filled(size, u8(255))] {
     for end in 0..=size {
       expect extended(largest, bytes[..end]) == plain.extended(largest, bytes[..end])
@@ -31,5 +31,5 @@ test "it doesn't matter when the sums are reduced" (
   seed: Int,
 ) {
   bytes = noise(size, seed)
-  expect extended(start, bytes, run_size: Int(run) + 1) == plain.extended(start, bytes)
+  expect extended_in_runs(start, bytes, run_size: Int(run) + 1) == plain.extended(start, bytes)
 }

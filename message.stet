@@ -17,6 +17,9 @@ const checksum_size = 8
 pub const header_size = checksum_size + 2
 pub const max_hops = 65_535
 
+// The checksum of a new message, as far as its payload.
+const no_hops: Checksum = plain.sum([0, 0])
+
 pub data Contents { hops: u16, payload: [u8] }
 pub type OpenError = too_short | damaged
 pub type RelayError = too_short | too_many_hops
@@ -51,10 +54,12 @@ pub fn seal(payload: [u8]) -> List<u8> {
   claim result.load_be16(checksum_size) == 0 and result[header_size..] == payload
   tested claim is_intact(result)
 
-  var bytes = List.filled(header_size, u8(0))
+  checksum = no_hops.extended(payload)
+  var bytes = List<u8>()
+  bytes.reserve_exact(header_size + payload.size)
+  bytes.put_be64(checksum.bits())
+  bytes.put_be16(0)
   bytes.extend(payload)
-  checksum = relaysum.sum(bytes[checksum_size..])
-  bytes.store_be64(0, checksum.bits())
   bytes
 }
 

@@ -21,10 +21,10 @@ pub data Checksum { low: Sum, high: Sum }
 // all zeros, doesn't look like an intact message.
 pub const empty: Checksum = Checksum { low: 1, high: 0 }
 
-pub fn sum(bytes: [u8]) -> Checksum { empty.extended(bytes) }
+pub inline fn sum(bytes: [u8]) -> Checksum { empty.extended(bytes) }
 
 // Returns the checksum of the bytes so far followed by these, for a message that comes in pieces.
-pub fn Checksum.extended(self, bytes: [u8]) -> Checksum { deferred.extended(self, bytes) }
+pub inline fn Checksum.extended(self, bytes: [u8]) -> Checksum { deferred.extended(self, bytes) }
 
 // Returns the checksum of a message of `message_size` bytes, once the field that starts at `at` has
 // changed from `old_bytes` to `new_bytes`. The time depends only on the field's size.

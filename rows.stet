@@ -1,0 +1,128 @@
+// Sums bytes in vector lanes, starting from zero and without reducing.
+//
+// Both sums are dot products. The first weighs every byte by 1, and the second weighs the last byte
+// by 1, the one before it by 2, and so on. The ranges and invariants here let the compiler leave
+// out the overflow guards, which would cost more than the sums do.
+
+import ./parts { Weight }
+
+const row_size = 64
+
+// A dot product leaves one sum in a lane for every four bytes.
+const lane_count = row_size / 4
+
+// A stretch is short enough that its sums fit in 32 bits.
+pub const max_stretch = 2048
+
+// The two sums of some bytes, before they are reduced.
+pub data Totals { low: u64, high: u64 }
+
+type Row = [u8; row_size]
+type Flag = i8 where 0 <= it <= 1
+type RowLow = i32 where 0 <= it <= 4 * 255
+type RowHigh = i32 where 0 <= it <= 4 * 255 * row_size
+
+// The two sums of one row, spread over the lanes.
+data RowSums { low: [RowLow; lane_count], high: [RowHigh; lane_count] }
+
+// The most that each byte of a stretch adds to a lane of its second sum.
+const high_per_byte = 40_000
+
+type HighStep = i32 where 0 <= it <= high_per_byte * row_size
+
+const part_size = row_size / parts.count
+const part_weights: List<Weight> = parts.weights(part_size)
+
+// From an offset of `row_size - n`, these weigh just the first `n` bytes of a row.
+const sliding_weights: List<Weight> =
+  List.filled_by(2 * row_size, k => Weight(max(row_size - k, 0)))
+
+pub simd fn stretch_totals(bytes: [u8]) -> Totals {
+  require bytes.size <= max_stretch
+  claim result.low < 1 << 31, result.high < 1 << 31
+
+  if bytes.size < part_size { return totals_by_byte(bytes) }
+
+  // The first row takes the odd bytes, so that all the others are whole.
+  first_size = (bytes.size - 1) % row_size + 1
+  first = if bytes.size < row_size {
+    row_sums(parts.gathered<part_size>(bytes), part_weights[bytes.size * row_size..])
+  } else {
+    row_sums(row_at(bytes, 0), sliding_weights[row_size - first_size..])
+  }
+
+  var low = [i32(0); lane_count], high = [i32(0); lane_count], at = first_size
+  for k in 0..lane_count { (low[k], high[k]) = (first.low[k], first.high[k]) }
+  while at + row_size <= bytes.size {
+    invariant every k in 0..lane_count { 0 <= low[k] <= 16 * (at + row_size) }
+    invariant every k in 0..lane_count { 0 <= high[k] <= high_per_byte * (at + row_size) }
+
+    added = row_sums(row_at(bytes, at), sliding_weights)
+    var step: [HighStep; lane_count] = [0; lane_count]
+    for k in 0..lane_count { step[k] = low[k] * row_size + added.high[k] }
+    for k in 0..lane_count { high[k] += step[k] }
+    for k in 0..lane_count { low[k] += added.low[k] }
+    at += row_size
+  }
+
+  Totals { low: total(low), high: total(high) }
+}
+
+inline fn totals_by_byte(bytes: [u8]) -> Totals {
+  require bytes.size < part_size
+
+  var low: u64 = 0, high: u64 = 0
+  for byte in bytes {
+    low += byte
+    high += low
+  }
+
+  Totals { low, high }
+}
+
+inline fn row_at(bytes: [u8], at: Size) -> Row {
+  require at + row_size <= bytes.size
+
+  var row = [u8(0); row_size]
+  for k in 0..row_size { row[k] = bytes[at + k] }
+  row
+}
+
+// A byte whose weight is 0 is left out of both sums.
+inline fn row_sums(row: Row, weights: [Weight]) -> RowSums {
+  require weights.size >= row_size
+
+  var weighed: [Weight; row_size] = [0; row_size], counted: [Flag; row_size] = [0; row_size]
+  for k in 0..row_size { weighed[k] = weights[k] }
+  for k in 0..row_size { counted[k] = min(weighed[k], 1) }
+
+  var sums = RowSums { low: [0; lane_count], high: [0; lane_count] }
+  for k in 0..lane_count { sums.low[k] = dot(row, k, i => counted[i]) }
+  for k in 0..lane_count { sums.high[k] = dot(row, k, i => weighed[i]) }
+  sums
+}
+
+// The compiler turns this, for all the lanes together, into one instruction where there is one.
+inline fn dot(row: Row, lane: Int, weight: fn(Int) -> i8) -> i32 {
+  require 0 <= lane < lane_count
+
+  at = 4 * lane
+  i32(row[at]) * i32(weight(at))
+    + i32(row[at + 1]) * i32(weight(at + 1))
+    + i32(row[at + 2]) * i32(weight(at + 2))
+    + i32(row[at + 3]) * i32(weight(at + 3))
+}
+
+inline fn total(lanes: [i32; lane_count]) -> u64 {
+  require every k in 0..lane_count { 0 <= lanes[k] < 1 << 27 }
+  claim result < 1 << 31
+
+  var sum: i32 = 0
+  for k in 0..lane_count {
+    invariant 0 <= sum <= k * ((1 << 27) - 1)
+
+    sum += lanes[k]
+  }
+
+  u64(sum)
+}
