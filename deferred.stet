@@ -1,38 +1,21 @@
 // Sums with the modular reduction put off for as long as overflow is impossible.
 //
-// The bytes are read as rows of 32, and each column has its own two sums in a vector lane. The sums
-// move to a wider type before they can overflow: from 16 bits after a tile, and from 32 bits after
-// a block. Only after a run, when 64 bits could be full, are they reduced.
+// rows.stet sums a few kilobytes at a time, in lanes of 32 bits. Those sums are joined in 64 bits,
+// and only after a run, when 64 bits could be full, are they reduced.
 
 import ./plain
 import ./rows { Totals }
 import ./relaysum { Checksum, Sum, modulus }
 
-const row_size = 32
-
-// 22 rows would fit in 16 bits, but with 16 the multiplication after a tile is a shift.
-const tile_rows = 16
-const tile_size = tile_rows * row_size
-
-const block_rows = 5803
-const block_size = block_rows * row_size
-
 pub const max_run = 363_898_415
-
-const cache_line_size = 64
-
-// Reading this far ahead makes a message that isn't in the cache about a third quicker to sum.
-const prefetch_distance = 4096
 
 // The most that the second sum can be after `count` bytes, if neither sum was above `start` before.
 spec fn worst_high(start: Int, count: Int) -> Int {
   start * (count + 1) + 255 * count * (count + 1) / 2
 }
 
-// A tile is short enough for its sums, and a block and a run are the longest that are.
+// A run is the longest that's short enough for its sums.
 pub proof fn limits_match_the_widths() {
-  claim worst_high(0, tile_rows) < 1 << 16
-  claim worst_high(0, block_rows) < 1 << 32 <= worst_high(0, block_rows + 1)
   claim worst_high(modulus - 1, max_run) < 1 << 64 <= worst_high(modulus - 1, max_run + 1)
 }
 
@@ -73,45 +56,13 @@ inline fn joined(front: Totals, back: Totals, back_size: Size) -> Totals {
 
 fn run_totals(run: [u8]) -> Totals {
   var totals = Totals { low: 0, high: 0 }
-  rows_end = run.size - run.size % row_size
-  for block in run[..rows_end].chunks(block_size) {
-    totals = joined(totals, block_totals(block), block.size)
+  blocks_end = run.size - run.size % rows.block_size
+  for at in 0..blocks_end by rows.block_size {
+    totals = joined(totals, rows.block_totals(run[at..at + rows.block_size]), rows.block_size)
   }
 
-  joined(totals, rows.stretch_totals(run[rows_end..]), run.size - rows_end)
-}
-
-// Sums a block of whole rows, starting from zero.
-simd fn block_totals(block: [u8]) -> Totals {
-  require block.size <= block_size, block.size % row_size == 0
-
-  var low = [u32(0); row_size], high = [u32(0); row_size], at = 0
-  while at + tile_size <= block.size {
-    for line in 0..tile_size by cache_line_size { block.prefetch(at + prefetch_distance + line) }
-
-    var tile_low = [u16(0); row_size], tile_high = [u16(0); row_size]
-    for row in 0..tile_rows {
-      for k in 0..row_size { tile_low[k] += block[at + row * row_size + k] }
-      for k in 0..row_size { tile_high[k] += tile_low[k] }
-    }
-
-    for k in 0..row_size { high[k] += low[k] * tile_rows + tile_high[k] }
-    for k in 0..row_size { low[k] += tile_low[k] }
-    at += tile_size
-  }
-
-  while at + row_size <= block.size {
-    for k in 0..row_size { low[k] += block[at + k] }
-    for k in 0..row_size { high[k] += low[k] }
-    at += row_size
-  }
-
-  // A lane has counted each byte once for each row from its own to the last. In the block, the byte
-  // counts row_size times for each of those rows, less once for each column to its left.
-  var totals = Totals { low: 0, high: 0 }
-  for k in 0..row_size {
-    totals.low += low[k]
-    totals.high += u64(high[k]) * row_size - u64(low[k]) * u64(k)
+  for stretch in run[blocks_end..].chunks(rows.max_stretch) {
+    totals = joined(totals, rows.stretch_totals(stretch), stretch.size)
   }
 
   totals

@@ -18,7 +18,7 @@ test "every size up to a stretch and two rows agrees with the plain version" {
 }
 
 test "sizes around the end of a block agree with the plain version" {
-  size = each(1, 2) * block_size + each(-row_size, -1, 0, 1, row_size, tile_size + row_size + 1)
+  size = each(1, 2) * rows.block_size + each(-64, -1, 0, 1, 64, rows.max_stretch + 65)
   for bytes in [noise(size, 2), List.filled(size, u8(255))] {
     expect extended(largest, bytes) == plain.extended(largest, bytes)
   }

@@ -17,10 +17,21 @@ pub const max_stretch = 2048
 // The two sums of some bytes, before they are reduced.
 pub data Totals { low: u64, high: u64 }
 
+// A block is read as four streams side by side, each a page long. One core gets bytes from
+// memory faster that way than in a single stream.
+const stream_rows = 64
+const stream_size = stream_rows * row_size
+
+pub const block_size = 4 * stream_size
+
+// The most that a row can put in a lane of each sum.
+const max_row_low = 4 * 255
+const max_row_high = max_row_low * row_size
+
 type Row = [u8; row_size]
 type Flag = i8 where 0 <= it <= 1
-type RowLow = i32 where 0 <= it <= 4 * 255
-type RowHigh = i32 where 0 <= it <= 4 * 255 * row_size
+type RowLow = i32 where 0 <= it <= max_row_low
+type RowHigh = i32 where 0 <= it <= max_row_high
 
 // The two sums of one row, spread over the lanes.
 data RowSums { low: [RowLow; lane_count], high: [RowHigh; lane_count] }
@@ -54,8 +65,8 @@ pub simd fn stretch_totals(bytes: [u8]) -> Totals {
   var low = [i32(0); lane_count], high = [i32(0); lane_count], at = first_size
   for k in 0..lane_count { (low[k], high[k]) = (first.low[k], first.high[k]) }
   while at + row_size <= bytes.size {
-    invariant every k in 0..lane_count { 0 <= low[k] <= 16 * (at + row_size) }
-    invariant every k in 0..lane_count { 0 <= high[k] <= high_per_byte * (at + row_size) }
+    invariant all_at_most(low, 16 * (at + row_size))
+    invariant all_at_most(high, high_per_byte * (at + row_size))
 
     added = row_sums(row_at(bytes, at), sliding_weights)
     var step: [HighStep; lane_count] = [0; lane_count]
@@ -66,6 +77,48 @@ pub simd fn stretch_totals(bytes: [u8]) -> Totals {
   }
 
   Totals { low: total(low), high: total(high) }
+}
+
+pub simd fn block_totals(block: [u8]) -> Totals {
+  require block.size == block_size
+
+  // In the second sum, a byte counts by its place `within` its row, and once more for each byte of
+  // the `later_rows` of its stream, and of the `later_streams`.
+  var low = [i32(0); lane_count], within = [i32(0); lane_count]
+  var later_rows = [i32(0); lane_count], later_streams = [i32(0); lane_count]
+  for row in 0..stream_rows {
+    invariant all_at_most(low, row * 4 * max_row_low)
+    invariant all_at_most(within, row * 4 * max_row_high)
+    invariant all_at_most(later_rows, row * stream_rows * 4 * max_row_low)
+    invariant all_at_most(later_streams, row * 6 * max_row_low)
+
+    a = streamed_row_sums(block, row * row_size)
+    b = streamed_row_sums(block, row * row_size + stream_size)
+    c = streamed_row_sums(block, row * row_size + 2 * stream_size)
+    d = streamed_row_sums(block, row * row_size + 3 * stream_size)
+    for k in 0..lane_count { later_rows[k] += low[k] }
+    for k in 0..lane_count { low[k] += a.low[k] + b.low[k] + c.low[k] + d.low[k] }
+    for k in 0..lane_count { within[k] += a.high[k] + b.high[k] + c.high[k] + d.high[k] }
+    for k in 0..lane_count { later_streams[k] += 3 * a.low[k] + 2 * b.low[k] + c.low[k] }
+  }
+
+  Totals {
+    low: total(low),
+    high: total(within) + total(later_rows) * row_size + total(later_streams) * stream_size,
+  }
+}
+
+// Also asks for the same row of the next block. That may be past the end of the slice, which helps
+// a caller who sums a buffer in pieces.
+inline fn streamed_row_sums(block: [u8], at: Size) -> RowSums {
+  require at + row_size <= block.size
+
+  block.prefetch(at + block_size)
+  row_sums(row_at(block, at), sliding_weights)
+}
+
+spec fn all_at_most(lanes: [i32; lane_count], limit: Int) -> Bool {
+  every k in 0..lane_count { 0 <= lanes[k] <= limit }
 }
 
 inline fn totals_by_byte(bytes: [u8]) -> Totals {
