@@ -22,19 +22,36 @@ pub proof fn limits_match_the_widths() {
 // Tests pass a short `run_size`, so that a small message takes several runs.
 pub type RunSize = Int where 1 <= it <= max_run
 
+// Below this size, other cores save little more than it takes to wake them.
+const min_shared_size = 1 << 20
+
+const share_count = 64
+
+// Sums on the caller's thread.
 pub inline fn extended(start: Checksum, bytes: [u8]) -> Checksum {
   tested claim same as plain.extended
 
-  if bytes.size > rows.max_stretch { return extended_in_runs(start, bytes) }
+  if bytes.size > rows.max_stretch { return extended_in_runs(start, bytes, run_totals) }
   reduced(joined(unreduced(start), rows.stretch_totals(bytes), bytes.size))
 }
 
-fn extended_in_runs(start: Checksum, bytes: [u8], run_size: RunSize = max_run) -> Checksum {
+// Shares a long message among the cores, since one alone can't read memory at its full speed.
+pub inline fn extended_on_cores(start: Checksum, bytes: [u8]) -> Checksum {
   tested claim same as plain.extended
 
+  if bytes.size < min_shared_size { return extended(start, bytes) }
+  extended_in_runs(start, bytes, shared_run_totals)
+}
+
+fn extended_in_runs(
+  start: Checksum,
+  bytes: [u8],
+  totals_of: fn([u8]) -> Totals,
+  run_size: RunSize = max_run,
+) -> Checksum {
   var checksum = start
   for run in bytes.chunks(run_size) {
-    checksum = reduced(joined(unreduced(checksum), run_totals(run), run.size))
+    checksum = reduced(joined(unreduced(checksum), totals_of(run), run.size))
   }
 
   checksum
@@ -63,6 +80,23 @@ fn run_totals(run: [u8]) -> Totals {
 
   for stretch in run[blocks_end..].chunks(rows.max_stretch) {
     totals = joined(totals, rows.stretch_totals(stretch), stretch.size)
+  }
+
+  totals
+}
+
+// Each share but the last is a whole number of blocks.
+fn shared_run_totals(run: [u8]) -> Totals {
+  require run.size > 0
+
+  share_size = run.size.ceil_div(share_count).round_up(rows.block_size)
+  var shares = [Totals { low: 0, high: 0 }; share_count]
+  edit used = shares[..run.size.ceil_div(share_size)]
+  used.parallel_each((i, edit share) => { share = run_totals(run.chunk_up_to(i, share_size)) })
+
+  var totals = Totals { low: 0, high: 0 }
+  for i, share in used {
+    totals = joined(totals, share, run.chunk_up_to(i, share_size).size)
   }
 
   totals

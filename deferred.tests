@@ -31,5 +31,15 @@ test "it doesn't matter when the sums are reduced" (
   seed: Int,
 ) {
   bytes = noise(size, seed)
-  expect extended_in_runs(start, bytes, run_size: Int(run) + 1) == plain.extended(start, bytes)
+  expected = plain.extended(start, bytes)
+  expect extended_in_runs(start, bytes, run_totals, run_size: Int(run) + 1) == expected
+  expect extended_in_runs(start, bytes, shared_run_totals, run_size: Int(run) + 1) == expected
+}
+
+// At this size each share is one block, and one byte more makes it two.
+test "sizes around where the cores take over agree with the plain version" {
+  expect min_shared_size == share_count * rows.block_size
+  size = min_shared_size + each(-1, 0, 1)
+  bytes = noise(size, 3)
+  expect extended_on_cores(largest, bytes) == plain.extended(largest, bytes)
 }

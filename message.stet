@@ -72,7 +72,8 @@ pub fn open(bytes: [u8]) -> Contents fails OpenError {
   tested claim succeeds == is_intact(bytes)
 
   if bytes.size < header_size { fail :too_short }
-  if bytes.load_be64(0) != relaysum.sum(bytes[checksum_size..]).bits() { fail :damaged }
+  checksum = relaysum.empty.extended(bytes[checksum_size..])
+  if bytes.load_be64(0) != checksum.bits() { fail :damaged }
   Contents { hops: bytes.load_be16(checksum_size), payload: bytes[header_size..] }
 }
 

@@ -21,7 +21,9 @@ pub data Checksum { low: Sum, high: Sum }
 // all zeros, doesn't look like an intact message.
 pub const empty: Checksum = Checksum { low: 1, high: 0 }
 
-pub inline fn sum(bytes: [u8]) -> Checksum { empty.extended(bytes) }
+// A long message is summed on all the cores. `empty.extended(bytes)` gives the same answer without
+// starting a thread or allocating.
+pub inline fn sum(bytes: [u8]) -> Checksum { deferred.extended_on_cores(empty, bytes) }
 
 // Returns the checksum of the bytes so far followed by these, for a message that comes in pieces.
 pub inline fn Checksum.extended(self, bytes: [u8]) -> Checksum { deferred.extended(self, bytes) }
