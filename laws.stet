@@ -3,6 +3,7 @@
 // The laws sum with plain.stet, which is the checksum's definition.
 
 import ./plain { weighted }
+import ./plain_patch
 import ./relaysum { Checksum, modulus }
 
 // Patching a message's checksum gives the changed message's, and patching any other checksum
@@ -16,7 +17,8 @@ pub proof fn patch_is_right_only_if_it_was(
 ) {
   require at <= end <= before.size == after.size
   require before[..at] == after[..at], before[end..] == after[end..]
-  claim (stored.patched(before[at..end], after[at..end], at, before.size) == plain.sum(after))
+  claim (plain_patch.corrected(stored, before[at..end], after[at..end], before.size - end)
+      == plain.sum(after))
     == (stored == plain.sum(before))
 
   plain.split_in_three(before, at, end)

@@ -9,6 +9,7 @@
 pub module
 
 import ./plain
+import ./plain_patch
 import ./laws
 import ./relaysum { Checksum, modulus }
 
@@ -135,7 +136,12 @@ fn relay_by_patching(edit bytes: [u8]) fails RelayError {
 
   // A stored number that no message could have is left as it is, and so goes on failing.
   checksum = stored else return
-  patched = checksum.patched(hops.be_bytes(), (hops + 1).be_bytes(), 0, bytes.size - checksum_size)
+  patched = plain_patch.corrected(
+    checksum,
+    hops.be_bytes(),
+    (hops + 1).be_bytes(),
+    bytes.size - header_size,
+  )
   proof laws.patch_is_right_only_if_it_was(checksum, before, after, 0, 2)
   bytes.store_be64(0, patched.bits())
 }

@@ -1,23 +1,31 @@
-// Corrects a checksum for a changed field, from the field's bytes and how many bytes follow it.
+// Corrects a checksum for a changed field, as plain_patch.stet does, but without a loop over the
+// bytes. Where fields vary in size, the end of such a loop is mispredicted on nearly every call.
 
-import ./plain { weighted, weighted_join }
+import ./parts
+import ./plain_patch
 import ./relaysum { Checksum, Sum, modulus }
+import ./rows
 
-// A longer field is corrected a piece at a time, so that the changes to the sums can't overflow.
-const max_piece = 1 << 16
+const part_size = 4
+const max_short = parts.count * part_size
 
-// Whether each sum has moved by exactly what the field's change adds to it.
-pub spec fn is_corrected(
-  before: Checksum,
-  after: Checksum,
-  old_bytes: [u8],
-  new_bytes: [u8],
-  following: Int,
-) -> Bool {
-  low_change = new_bytes.sum() - old_bytes.sum()
-  high_change = weighted(new_bytes) - weighted(old_bytes) + low_change * following
-  after.low == (before.low + low_change).floor_mod(modulus)
-    and after.high == (before.high + high_change).floor_mod(modulus)
+type Weight = i16 where 0 <= it <= max_short
+type Difference = i16 where -255 <= it <= 255
+
+// For each size of a short field, what its bytes weigh in the second sum and in the first.
+const high_weights: List<Weight> = parts.weights(part_size).map(weight => Weight(weight))
+const low_weights: List<Weight> = high_weights.map(weight => min(weight, 1))
+
+// With up to this many bytes after a short field, their number needn't be reduced first.
+const max_unreduced = 1 << 40
+
+// A multiple of the modulus that's larger than any change, so that adding it leaves none negative.
+const bias = modulus << 29
+
+// How much the two sums of a field, or of one stretch of it, have changed.
+data Change {
+  low: Int where -(1 << 20) <= it <= 1 << 20,
+  high: Int where -(1 << 31) <= it <= 1 << 31,
 }
 
 pub inline fn corrected(
@@ -26,68 +34,96 @@ pub inline fn corrected(
   new_bytes: [u8],
   following: Size,
 ) -> Checksum {
-  proved require new_bytes.size == old_bytes.size
-  claim is_corrected(start, result, old_bytes, new_bytes, following)
+  require new_bytes.size == old_bytes.size
+  tested claim same as plain_patch.corrected
 
-  if old_bytes.size <= max_piece {
-    corrected_piece(start, old_bytes, new_bytes, following)
+  if 1 <= old_bytes.size <= max_short and following <= max_unreduced {
+    change = if old_bytes.size < part_size {
+      tiny_change(old_bytes, new_bytes)
+    } else {
+      short_change(old_bytes, new_bytes)
+    }
+
+    moved(start, change, following)
   } else {
-    corrected_in_pieces(start, old_bytes, new_bytes, following)
+    corrected_in_stretches(start, old_bytes, new_bytes, following)
   }
 }
 
-fn corrected_in_pieces(
+fn corrected_in_stretches(
   start: Checksum,
   old_bytes: [u8],
   new_bytes: [u8],
   following: Size,
 ) -> Checksum {
-  proved require new_bytes.size == old_bytes.size
-  claim is_corrected(start, result, old_bytes, new_bytes, following)
+  require new_bytes.size == old_bytes.size
 
-  var checksum = start, at = 0
-  while at < old_bytes.size {
-    invariant is_corrected(
-      start,
-      checksum,
-      old_bytes[..at],
-      new_bytes[..at],
-      following + old_bytes.size - at,
-    )
+  var checksum = start
+  for at in 0..old_bytes.size by rows.max_stretch {
+    end = min(at + rows.max_stretch, old_bytes.size)
+    before = rows.stretch_totals(old_bytes[at..end])
+    after = rows.stretch_totals(new_bytes[at..end])
+    change = Change {
+      low: Int(after.low) - Int(before.low),
+      high: Int(after.high) - Int(before.high),
+    }
 
-    end = min(at + max_piece, old_bytes.size)
-    proof weighted_join(old_bytes[..at], old_bytes[at..end])
-    proof weighted_join(new_bytes[..at], new_bytes[at..end])
-    rest = following + old_bytes.size - end
-    checksum = corrected_piece(checksum, old_bytes[at..end], new_bytes[at..end], rest)
-    at = end
+    checksum = moved(checksum, change, (following + old_bytes.size - end) % modulus)
   }
 
   checksum
 }
 
-inline fn corrected_piece(
-  start: Checksum,
-  old_bytes: [u8],
-  new_bytes: [u8],
-  following: Int,
-) -> Checksum {
-  proved require new_bytes.size == old_bytes.size <= max_piece, following >= 0
-  claim is_corrected(start, result, old_bytes, new_bytes, following)
+// For one to three bytes, where the first, the middle and the last may be the same byte.
+inline fn tiny_change(old_bytes: [u8], new_bytes: [u8]) -> Change {
+  require 1 <= old_bytes.size <= 3, new_bytes.size == old_bytes.size
 
-  var low_change = 0, high_change = 0
-  for i in 0..old_bytes.size {
-    invariant low_change == new_bytes[..i].sum() - old_bytes[..i].sum()
-    invariant high_change == weighted(new_bytes[..i]) - weighted(old_bytes[..i])
-    invariant low_change.abs() <= 255 * i and high_change.abs() <= 255 * max_piece * i
-
-    low_change += Int(new_bytes[i]) - Int(old_bytes[i])
-    high_change += low_change
-  }
-
-  // Each byte after the field adds the first sum to the second once more.
-  high_change += low_change * (following % modulus)
-  Checksum { low: moved(start.low, low_change), high: moved(start.high, high_change) }
+  size = old_bytes.size
+  first = Int(new_bytes[0]) - Int(old_bytes[0])
+  middle = (Int(new_bytes[size / 2]) - Int(old_bytes[size / 2])) * Int(size == 3)
+  last = (Int(new_bytes[size - 1]) - Int(old_bytes[size - 1])) * Int(size > 1)
+  Change { low: first + middle + last, high: first * size + middle * 2 + last }
 }
 
-inline fn moved(sum: Sum, change: Int) -> Sum { Sum((Int(sum) + change).floor_mod(modulus)) }
+inline fn short_change(old_bytes: [u8], new_bytes: [u8]) -> Change {
+  require part_size <= old_bytes.size <= max_short, new_bytes.size == old_bytes.size
+
+  before = parts.gathered<part_size>(old_bytes)
+  after = parts.gathered<part_size>(new_bytes)
+  var differences: [Difference; max_short] = [0; max_short]
+  for k in 0..max_short { differences[k] = i16(after[k]) - i16(before[k]) }
+
+  row = old_bytes.size * max_short
+  Change { low: dot(differences, low_weights[row..]), high: dot(differences, high_weights[row..]) }
+}
+
+inline fn dot(differences: [Difference; max_short], weights: [Weight]) -> Int {
+  require weights.size >= max_short
+
+  var sum: i32 = 0
+  for k in 0..max_short {
+    invariant -255 * max_short * k <= sum <= 255 * max_short * k
+
+    sum += i32(differences[k]) * i32(weights[k])
+  }
+
+  sum
+}
+
+inline fn moved(start: Checksum, change: Change, following: Size) -> Checksum {
+  require following <= max_unreduced
+
+  low = Int(start.low) + change.low
+
+  // Each byte after the field adds the first sum to the second once more.
+  high = Int(start.high) + change.high + change.low * following
+
+  // The first sum moves so little that it seldom needs reducing.
+  Checksum { low: if 0 <= low < modulus { Sum(low) } else { reduced(low) }, high: reduced(high) }
+}
+
+inline fn reduced(sum: Int) -> Sum {
+  require -bias <= sum <= bias
+
+  Sum(u64(sum + bias) % modulus)
+}

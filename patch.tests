@@ -1,3 +1,4 @@
+import random
 import ./relaysum { sum }
 
 test "a patch gives the checksum of the changed message" (
@@ -13,7 +14,8 @@ test "a patch gives the checksum of the changed message" (
 }
 
 test "a field of several pieces can go from all 0 to all 255 and back" {
-  size = each(max_piece, max_piece + 1, 2 * max_piece + 7)
+  piece = each(rows.max_stretch, plain_patch.max_piece)
+  size = each(piece, piece + 1, 2 * piece + 7)
   zeros = List.filled(size, u8(0))
   full = List.filled(size, u8(255))
   with_zeros = sum(concat(["ab", zeros, "cde"]))
@@ -29,4 +31,39 @@ test "a message may be longer than the modulus" {
   changed = Checksum { low: 256, high: Sum(size % modulus * 256 % modulus) }
   expect zeros.patched([0], [255], 0, size) == changed
   expect changed.patched([255], [0], 0, size) == zeros
+}
+
+fn noise(size: Size, seed: Int) -> List<u8> {
+  var rng = random.new(seed)
+  List.filled_by(size, _ => u8(rng.below(256)))
+}
+
+// These take both sums past the modulus and below 0, by as much as a field of each size can.
+test "every short size agrees with the plain version, at the limits of each number" {
+  start_sum: Sum = each(0, modulus - 1)
+  start = Checksum { low: start_sum, high: start_sum }
+  following = each(0, modulus, max_unreduced, max_unreduced + 1, 1 << 55)
+  for size in 0..=70 {
+    fields = [List.filled(size, u8(0)), List.filled(size, u8(255)), noise(size, size)]
+    for old_bytes in fields {
+      for new_bytes in fields {
+        expect corrected(start, old_bytes, new_bytes, following)
+          == plain_patch.corrected(start, old_bytes, new_bytes, following)
+      }
+    }
+  }
+}
+
+test "short and long fields of varied bytes agree with the plain version" (
+  start: Checksum,
+  size: u16,
+  following: u32,
+  seed: u32,
+) {
+  for field_size in [size % 17, size % 5000] {
+    old_bytes = noise(field_size, seed)
+    new_bytes = noise(field_size, Int(seed) + 1)
+    expect corrected(start, old_bytes, new_bytes, following)
+      == plain_patch.corrected(start, old_bytes, new_bytes, following)
+  }
 }

@@ -6,6 +6,7 @@ pub module
 
 import ./deferred
 import ./patch
+import ./plain_patch
 
 // The largest prime that fits in 32 bits. Each byte of a message that's shorter than this has a
 // weight of its own in the second sum.
@@ -41,7 +42,13 @@ pub inline fn Checksum.patched(
   message_size: Size,
 ) -> Checksum {
   require new_bytes.size == old_bytes.size, at + old_bytes.size <= message_size
-  claim patch.is_corrected(self, result, old_bytes, new_bytes, message_size - at - old_bytes.size)
+  tested claim plain_patch.is_corrected(
+    self,
+    result,
+    old_bytes,
+    new_bytes,
+    message_size - at - old_bytes.size,
+  )
   claim never panics
   claim never allocates
 

@@ -53,7 +53,7 @@ const sliding_weights: List<Weight> =
 
 pub simd fn stretch_totals(bytes: [u8]) -> Totals {
   require bytes.size <= max_stretch
-  claim result.low < 1 << 31, result.high < 1 << 31
+  claim result.low < 1 << 20, result.high < 1 << 31
 
   if bytes.size < part_size { return totals_by_byte(bytes) }
 
@@ -80,7 +80,7 @@ pub simd fn stretch_totals(bytes: [u8]) -> Totals {
     at += row_size
   }
 
-  Totals { low: total(low), high: total(high) }
+  Totals { low: total(low, 1 << 16), high: total(high) }
 }
 
 pub simd fn block_totals(block: [u8]) -> Totals {
@@ -170,13 +170,14 @@ inline fn dot(row: Row, lane: Int, weight: fn(Int) -> i8) -> i32 {
     + i32(row[at + 3]) * i32(weight(at + 3))
 }
 
-inline fn total(lanes: [i32; lane_count]) -> u64 {
-  require every k in 0..lane_count { 0 <= lanes[k] < 1 << 27 }
-  claim result < 1 << 31
+// Adds up lanes that are each below the limit.
+inline fn total(lanes: [i32; lane_count], limit: Int = 1 << 27) -> u64 {
+  require limit <= 1 << 27, every k in 0..lane_count { 0 <= lanes[k] < limit }
+  claim result < lane_count * limit
 
   var sum: i32 = 0
   for k in 0..lane_count {
-    invariant 0 <= sum <= k * ((1 << 27) - 1)
+    invariant 0 <= sum <= k * (limit - 1)
 
     sum += lanes[k]
   }
