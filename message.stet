@@ -95,13 +95,16 @@ pub inline fn relay(edit bytes: [u8]) fails RelayError {
   claim never allocates
 
   // Nearly always, only the hop count's last byte goes up. That adds 1 to the first sum, and 1 to
-  // the second for each byte from there to the end, and neither reaches the modulus.
+  // the second for each byte from there to the end.
   if bytes.size >= header_size {
     last_hop_byte = bytes[header_size - 1]
-    high = bytes.load_be32(0) + bytes.size - (header_size - 1)
+    stored_high = bytes.load_be32(0)
+    high = stored_high + (bytes.size - (header_size - 1))
     low = bytes.load_be32(4)
-    if last_hop_byte < 255 and high < modulus and low < modulus - 1 {
-      bytes.store_be32(0, u32(high))
+
+    // The stored sum has to be a real one. Testing `high` first nearly always settles that too.
+    if last_hop_byte < 255 and low < modulus - 1 and (high < modulus or stored_high < modulus) {
+      bytes.store_be32(0, u32(if high < modulus { high } else { high % modulus }))
       bytes.store_be32(4, low + 1)
       bytes[header_size - 1] = last_hop_byte + 1
       return
