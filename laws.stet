@@ -4,7 +4,7 @@
 
 import ./plain { weighted }
 import ./plain_patch
-import ./relaysum { Checksum, modulus }
+import ./relaysum { Checksum, Sum, modulus }
 
 // Patching a message's checksum gives the changed message's, and patching any other checksum
 // doesn't. The two messages are the same outside the field.
@@ -23,6 +23,23 @@ pub proof fn patch_is_right_only_if_it_was(
 
   plain.split_in_three(before, at, end)
   plain.split_in_three(after, at, end)
+}
+
+// A checksum once a byte has gone up by 1, where `distance` counts that byte and those after it.
+pub spec fn raised(checksum: Checksum, distance: Size) -> Checksum {
+  Checksum {
+    low: Sum((checksum.low + 1) % modulus),
+    high: Sum((checksum.high + distance) % modulus),
+  }
+}
+
+// The same law, for the patch that a relay makes on most hops.
+pub proof fn raising_is_right_only_if_it_was(stored: Checksum, bytes: [u8], at: Size) {
+  require at < bytes.size, bytes[at] < 255
+  claim (raised(stored, bytes.size - at) == plain.sum(bytes.with_item_at(at, bytes[at] + 1)))
+    == (stored == plain.sum(bytes))
+
+  weighted_with_item(bytes, at, bytes[at] + 1)
 }
 
 // Damage to one byte always shows, in a message of any size.

@@ -11,7 +11,7 @@ pub module
 import ./plain
 import ./plain_patch
 import ./laws
-import ./relaysum { Checksum, modulus }
+import ./relaysum { Checksum, Sum, modulus }
 
 const checksum_size = 8
 
@@ -81,10 +81,9 @@ pub fn open(bytes: [u8]) -> Contents fails OpenError {
 // Raises the hop count and corrects the checksum, without reading the payload. So it passes on a
 // damaged message too, which `open` still refuses.
 pub inline fn relay(edit bytes: [u8]) fails RelayError {
-  tested claim is_intact(bytes) == is_intact(old bytes)
-  tested claim succeeds
-    == (bytes.size >= header_size and (old bytes).load_be16(checksum_size) < max_hops)
-  tested claim if succeeds {
+  claim is_intact(bytes) == is_intact(old bytes)
+  claim succeeds == (bytes.size >= header_size and (old bytes).load_be16(checksum_size) < max_hops)
+  claim if succeeds {
     bytes.load_be16(checksum_size) == (old bytes).load_be16(checksum_size) + 1
       and bytes[header_size..] == (old bytes)[header_size..]
   } else {
@@ -104,9 +103,15 @@ pub inline fn relay(edit bytes: [u8]) fails RelayError {
 
     // The stored sum has to be a real one. Testing `high` first nearly always settles that too.
     if last_hop_byte < 255 and low < modulus - 1 and (high < modulus or stored_high < modulus) {
+      spec before = bytes[checksum_size..]
+      spec stored = Checksum { low: Sum(low), high: Sum(stored_high) }
+      prove Checksum.from_bits(bytes.load_be64(0)) == stored
       bytes.store_be32(0, u32(if high < modulus { high } else { high % modulus }))
       bytes.store_be32(4, low + 1)
       bytes[header_size - 1] = last_hop_byte + 1
+      prove Checksum.from_bits(bytes.load_be64(0)) == laws.raised(stored, before.size - 1)
+      prove bytes[checksum_size..] == before.with_item_at(1, last_hop_byte + 1)
+      proof laws.raising_is_right_only_if_it_was(stored, before, 1)
       return
     }
   }
