@@ -109,6 +109,8 @@ pub inline fn relay(edit bytes: [u8]) fails RelayError {
       bytes.store_be32(0, u32(if high < modulus { high } else { high % modulus }))
       bytes.store_be32(4, low + 1)
       bytes[header_size - 1] = last_hop_byte + 1
+
+      // The stores have made just the change that the law is about.
       prove Checksum.from_bits(bytes.load_be64(0)) == laws.raised(stored, before.size - 1)
       prove bytes[checksum_size..] == before.with_item_at(1, last_hop_byte + 1)
       proof laws.raising_is_right_only_if_it_was(stored, before, 1)

@@ -101,12 +101,7 @@ inline fn dot(differences: [Difference; max_short], weights: [Weight]) -> Int {
   require weights.size >= max_short
 
   var sum: i32 = 0
-  for k in 0..max_short {
-    invariant -255 * max_short * k <= sum <= 255 * max_short * k
-
-    sum += i32(differences[k]) * i32(weights[k])
-  }
-
+  for k in 0..max_short { sum += i32(differences[k]) * i32(weights[k]) }
   sum
 }
 

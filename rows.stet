@@ -39,7 +39,8 @@ type RowHigh = i32 where 0 <= it <= max_row_high
 // The two sums of one row, spread over the lanes.
 data RowSums { low: [RowLow; lane_count], high: [RowHigh; lane_count] }
 
-// The most that each byte of a stretch adds to a lane of its second sum.
+// Bounds on how fast a lane of each sum grows, for each byte of a stretch.
+const low_per_byte = 16
 const high_per_byte = 40_000
 
 type HighStep = i32 where 0 <= it <= high_per_byte * row_size
@@ -68,7 +69,7 @@ pub simd fn stretch_totals(bytes: [u8]) -> Totals {
   var low = [i32(0); lane_count], high = [i32(0); lane_count], at = first_size
   for k in 0..lane_count { (low[k], high[k]) = (first.low[k], first.high[k]) }
   while at + row_size <= bytes.size {
-    invariant all_at_most(low, 16 * (at + row_size))
+    invariant all_at_most(low, low_per_byte * (at + row_size))
     invariant all_at_most(high, high_per_byte * (at + row_size))
 
     bytes.prefetch(at + prefetch_distance)
@@ -91,11 +92,6 @@ pub simd fn block_totals(block: [u8]) -> Totals {
   var low = [i32(0); lane_count], within = [i32(0); lane_count]
   var later_rows = [i32(0); lane_count], later_streams = [i32(0); lane_count]
   for row in 0..stream_rows {
-    invariant all_at_most(low, row * 4 * max_row_low)
-    invariant all_at_most(within, row * 4 * max_row_high)
-    invariant all_at_most(later_rows, row * stream_rows * 4 * max_row_low)
-    invariant all_at_most(later_streams, row * 6 * max_row_low)
-
     a = streamed_row_sums(block, row * row_size)
     b = streamed_row_sums(block, row * row_size + stream_size)
     c = streamed_row_sums(block, row * row_size + 2 * stream_size)
