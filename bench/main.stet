@@ -4,6 +4,7 @@ import /deferred { max_run }
 import /message
 import /plain
 import /relaysum { Checksum, modulus }
+import /rows
 
 const gigabyte = 1 << 30
 const patch_count = 100_000_000
@@ -30,6 +31,7 @@ fn sum_largest_bytes() {
   largest = Checksum { low: modulus - 1, high: modulus - 1 }
   fast = timed("summing a gigabyte of 255s", () => largest.extended(bytes))
   check(fast == plain.extended(largest, bytes), "a gigabyte of 255s has the plain sums")
+  check(relaysum.sum(bytes) == relaysum.empty.extended(bytes), "the cores agree with one thread")
 
   past_one_run = bytes[..max_run + 1]
   check(
@@ -40,6 +42,23 @@ fn sum_largest_bytes() {
 
 fn varied_bytes(size: Size) -> List<u8> {
   List.filled_by(size, i => u8.wrap((u64(i) *% 0x9e37_79b9_7f4a_7c15) >> 56))
+}
+
+// Tests run vector code a lane at a time, so each size is tried here with the real instructions.
+fn sum_and_patch_every_size() {
+  max_size = rows.block_size + rows.max_stretch
+  varied = varied_bytes(max_size)
+  full = List.filled(max_size, u8(255))
+  for size in 0..=max_size {
+    (before, after) = (plain.sum(varied[..size]), plain.sum(full[..size]))
+    check(relaysum.sum(varied[..size]) == before, "varied bytes of every size have the plain sums")
+    check(relaysum.sum(full[..size]) == after, "255s of every size have the plain sums")
+    check(
+      before.patched(varied[..size], full[..size], 0, size) == after
+        and after.patched(full[..size], varied[..size], 0, size) == before,
+      "a patch of every size gives the plain sums",
+    )
+  }
 }
 
 // Rewrites four-byte fields all over the message, and then sums it afresh.
@@ -76,6 +95,7 @@ fn relay_many_times(payload_size: Size) {
 }
 
 fn main() {
+  sum_and_patch_every_size()
   sum_largest_bytes()
   sum_and_patch_varied_bytes()
   relay_many_times(16)
