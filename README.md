@@ -38,27 +38,40 @@ fn main() {
 
 | Call | What it does |
 |-|-|
-| `sum(bytes)` | Returns a `Checksum`, whose two sums are `low` and `high`. |
-| `checksum.extended(bytes)` | Sums the next piece of a message. Start from `empty`. |
+| `sum(bytes)` | Returns a `Checksum`, whose two sums are `low` and `high`. It shares a mebibyte or more among the cores. |
+| `checksum.extended(bytes)` | Sums the next piece of a message, on the caller's thread. Start from `empty`. |
 | `checksum.patched(old_bytes, new_bytes, at, message_size)` | Corrects both sums for a changed field. Pass the bytes that the field really held. It panics if the two sizes differ, or if the field isn't inside the message. |
 | `checksum.bits()`, `Checksum.from_bits(n)` | Converts to and from a u64. `from_bits` returns none if a half is too large to be a sum. |
+
+Only `sum` starts threads, which adds about 1 MB to a program's memory. To do without them, or under a `claim never allocates`, write `empty.extended(bytes)`.
 
 `low` starts at 1 and adds each byte, and `high` starts at 0 and adds `low` after each byte. Both are modulo 4,294,967,291, the largest 32-bit prime. They're kept in 64 bits and reduced once in 363,898,415 bytes, which is the longest run that can't overflow.
 
 ## Speed
-On one core of a Xeon server, summing a gigabyte takes 0.07 s. A hundred million hops take 0.7 s, whether the payload is 16 bytes or a gigabyte. To measure your own machine, which takes about 10 s and 2 GB of memory:
+These are the best of five runs on a shared Xeon server with AVX-512 and four cores. They include the caller's own loops.
 
-    stet build bench/main.stet -o tmp/bench && tmp/bench
+| Load | Time |
+|-|-|
+| Ten million messages of 8 to 1,500 bytes, each sealed, passed through 48 relays and opened | 1.9 s |
+| A gigabyte summed ten times, whole | 0.2 s |
+| The same in pieces of 64 KiB, where one core's reading of memory is the limit | 0.7 s |
+| A hundred million patches to fields of 1 to 16 bytes, with a few of up to 4 KiB | 1.7 s |
+
+A hop takes 2 to 3 ns, whether the payload is 16 bytes or a gigabyte. To measure your own machine, which takes about 5 s and 1 GB of memory:
+
+    stet build bench/load.stet -o tmp/load && tmp/load
 
 ## What's proved
 The proofs are about the checksum as plain.stet defines it, which reduces after every byte.
-- Patching a message's checksum gives exactly the changed message's checksum, for any field and any size of message. Patching a wrong checksum gives a wrong one.
+- Patching a message's checksum as plain_patch.stet does gives exactly the changed message's checksum, for any field and any size of message. Patching a wrong checksum that way gives a wrong one.
+- `patched` never allocates, and never panics if its field's sizes and place are valid.
 - A message passes its check after `relay` exactly if it did before, whatever its bytes are.
 - `relay` raises the hop count by one and leaves the payload alone. It refuses only a message that's too short or has made 65,535 hops, and then changes nothing. It never panics or allocates.
 - Changing one byte changes the checksum. So does swapping two different bytes that are less than 4,294,967,291 apart.
 - `seal` stores the payload with a hop count of 0, and when `open` accepts a message, it returns the hop count and the payload that the message holds.
 
 ## What's only tested, or checked at run time
-- **The fast summing code gives the same sums as plain.stet.** `sum`, `extended`, `seal` and `open` all rely on this. It's tested on generated inputs, around each size where the code changes its path, and on a gigabyte each of 255s and of varied bytes. None of its arithmetic wraps, so an overflow would panic and not give a wrong sum.
+- **The fast summing code gives the same sums as plain.stet.** `sum`, `extended`, `seal` and `open` all rely on this. It's tested on generated inputs, on every size up to 18 KiB, around each size where the code changes its path, and on a gigabyte each of 255s and of varied bytes. None of its arithmetic wraps, so an overflow would panic and not give a wrong sum.
+- **`patched` gives the same answers as plain_patch.stet.** It's tested on generated inputs, on every size of field up to 18 KiB, and at the limits of the sums and of the message's size. `relay` doesn't rely on this.
 - `seal` makes a message that passes its check, and `open` accepts exactly those that do.
 - That a patch's cost doesn't depend on the payload's size is only measured.
