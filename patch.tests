@@ -1,4 +1,6 @@
 import random
+import sim
+import tasks
 import ./relaysum { sum }
 
 test "a patch gives the checksum of the changed message" (
@@ -31,6 +33,32 @@ test "a message may be longer than the modulus" {
   changed = Checksum { low: 256, high: Sum(size % modulus * 256 % modulus) }
   expect zeros.patched([0], [255], 0, size) == changed
   expect changed.patched([255], [0], 0, size) == zeros
+}
+
+fn is_refused(old_size: Size, new_size: Size, at: Size, message_size: Size) -> Bool {
+  sim.allow_panics(1)
+  (old_bytes, new_bytes) = (List.filled(old_size, u8(1)), List.filled(new_size, u8(2)))
+  _ = tasks.isolated(() => sum("ore").patched(old_bytes, new_bytes, at, message_size)) catch _ {
+    return true
+  }
+
+  false
+}
+
+// There's a size here for each way of patching.
+test "a field can't change its size" {
+  old_size = each(0, 1, 3, 4, 16, 17, 3000)
+  new_size = each(0, 1, 3, 4, 16, 17, 3000)
+  expect is_refused(old_size, new_size, at: 5, message_size: 5000) == (old_size != new_size)
+}
+
+test "a field may reach the message's end, but not go past it" {
+  size = each(0, 1, 3, 4, 16, 17, 3000)
+  expect not is_refused(size, size, at: 0, message_size: size)
+  expect not is_refused(size, size, at: 5000 - size, message_size: 5000)
+  expect is_refused(size, size, at: 5001 - size, message_size: 5000)
+  expect is_refused(size + 1, size + 1, at: 0, message_size: size)
+  expect is_refused(size, size, at: 1 << 56, message_size: 5000)
 }
 
 fn noise(size: Size, seed: Int) -> List<u8> {
