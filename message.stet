@@ -71,6 +71,7 @@ pub fn open(bytes: [u8]) -> Contents fails OpenError {
   }
 
   tested claim succeeds == is_intact(bytes)
+  claim never allocates
 
   if bytes.size < header_size { fail :too_short }
   checksum = relaysum.empty.extended(bytes[checksum_size..])

@@ -27,7 +27,11 @@ pub const empty: Checksum = Checksum { low: 1, high: 0 }
 pub inline fn sum(bytes: [u8]) -> Checksum { deferred.extended_on_cores(empty, bytes) }
 
 // Returns the checksum of the bytes so far followed by these, for a message that comes in pieces.
-pub inline fn Checksum.extended(self, bytes: [u8]) -> Checksum { deferred.extended(self, bytes) }
+pub inline fn Checksum.extended(self, bytes: [u8]) -> Checksum {
+  claim never allocates
+
+  deferred.extended(self, bytes)
+}
 
 // Returns the checksum of a message of `message_size` bytes, once the field that starts at `at` has
 // changed from `old_bytes` to `new_bytes`. The time depends only on the field's size.
