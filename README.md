@@ -67,6 +67,8 @@ The proofs are about the checksum as plain.stet defines it, which reduces after 
 - `patched` never allocates, and never panics if its field's sizes and place are valid.
 - A message passes its check after `relay` exactly if it did before, whatever its bytes are.
 - `relay` raises the hop count by one and leaves the payload alone. It refuses only a message that's too short or has made 65,535 hops, and then changes nothing. It never panics or allocates.
+- A hop's steps have a fixed limit, and a patch's have one that depends only on its field's size. Whether a hop takes `relay`'s short way doesn't depend on the payload's size.
+- `extended` and `open` never allocate.
 - Changing one byte changes the checksum. So does swapping two different bytes that are less than 4,294,967,291 apart.
 - `seal` stores the payload with a hop count of 0, and when `open` accepts a message, it returns the hop count and the payload that the message holds.
 
@@ -74,4 +76,4 @@ The proofs are about the checksum as plain.stet defines it, which reduces after 
 - **The fast summing code gives the same sums as plain.stet.** `sum`, `extended`, `seal` and `open` all rely on this. It's tested on generated inputs, on every size up to 18 KiB, around each size where the code changes its path, and on a gigabyte each of 255s and of varied bytes. None of its arithmetic wraps, so an overflow would panic and not give a wrong sum.
 - **`patched` gives the same answers as plain_patch.stet.** It's tested on generated inputs, on every size of field up to 18 KiB, and at the limits of the sums and of the message's size. `relay` doesn't rely on this.
 - `seal` makes a message that passes its check, and `open` accepts exactly those that do.
-- That a patch's cost doesn't depend on the payload's size is only measured.
+- Times are only measured.

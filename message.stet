@@ -8,6 +8,7 @@
 
 pub module
 
+import cost
 import ./plain
 import ./plain_patch
 import ./laws
@@ -47,6 +48,14 @@ RelayError is Shown {
 pub spec fn is_intact(bytes: [u8]) -> Bool {
   bytes.size >= header_size
     and Checksum.from_bits(bytes.load_be64(0)) == plain.sum(bytes[checksum_size..])
+}
+
+// A hop where the count doesn't carry, the first sum doesn't wrap and the second is a real one.
+spec fn is_ordinary_hop(bytes: [u8]) -> Bool {
+  bytes.size >= header_size
+    and bytes.load_be16(checksum_size) % 256 < 255
+    and Checksum.from_bits(bytes.load_be64(0)) is some(stored)
+    and stored.low + 1 < modulus
 }
 
 // Returns a message that has made no hops.
@@ -91,6 +100,9 @@ pub inline fn relay(edit bytes: [u8]) fails RelayError {
     bytes == old bytes
   }
 
+  // However large the payload is, a hop takes no more steps, and no more hops take the long way.
+  claim cost.steps() <= 2
+  claim if is_ordinary_hop(old bytes) { relay_by_patching never called }
   claim never panics
   claim never allocates
 

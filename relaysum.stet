@@ -4,6 +4,7 @@
 
 pub module
 
+import cost
 import ./deferred
 import ./patch
 import ./plain_patch
@@ -53,6 +54,7 @@ pub inline fn Checksum.patched(
     new_bytes,
     message_size - at - old_bytes.size,
   )
+  claim cost.steps() <= 2 * old_bytes.size + 2
   claim never panics
   claim never allocates
 
