@@ -4,7 +4,9 @@
 // by 1, the one before it by 2, and so on. The ranges and invariants here let the compiler leave
 // out the overflow guards, which would cost more than the sums do.
 
+import ./dots
 import ./parts { Weight }
+import ./plain { weighted, weighted_join }
 
 const row_size = 64
 
@@ -55,23 +57,27 @@ const sliding_weights: List<Weight> =
 pub simd fn stretch_totals(bytes: [u8]) -> Totals {
   require bytes.size <= max_stretch
   claim result.low < 1 << 20, result.high < 1 << 31
+  claim result.low == bytes.sum(), result.high == weighted(bytes)
 
   if bytes.size < part_size { return totals_by_byte(bytes) }
 
   // The first row takes the odd bytes, so that all the others are whole.
   first_size = (bytes.size - 1) % row_size + 1
-  first = if bytes.size < row_size {
-    row_sums(parts.gathered<part_size>(bytes), part_weights[bytes.size * row_size..])
-  } else {
-    row_sums(row_at(bytes, 0), sliding_weights[row_size - first_size..])
-  }
+  first = first_row_sums(bytes, first_size)
 
   var low = [i32(0); lane_count], high = [i32(0); lane_count], at = first_size
   for k in 0..lane_count { (low[k], high[k]) = (first.low[k], first.high[k]) }
   while at + row_size <= bytes.size {
     invariant all_at_most(low, low_per_byte * (at + row_size))
     invariant all_at_most(high, high_per_byte * (at + row_size))
+    invariant (bytes.size - at) % row_size == 0 and at <= bytes.size
 
+    // Between them, the lanes hold the two sums of the bytes so far.
+    invariant low.sum() == bytes[..at].sum()
+    invariant high.sum() == weighted(bytes[..at])
+
+    proof dots.counting_down(bytes[at..at + row_size], sliding_weights, row_size, row_size)
+    proof weighted_join(bytes[..at], bytes[at..at + row_size])
     bytes.prefetch(at + prefetch_distance)
     added = row_sums(row_at(bytes, at), sliding_weights)
     var step: [HighStep; lane_count] = [0; lane_count]
@@ -108,12 +114,34 @@ pub simd fn block_totals(block: [u8]) -> Totals {
   }
 }
 
+// Sums the first `first_size` bytes, by a read that stays inside the slice.
+inline fn first_row_sums(bytes: [u8], first_size: Size) -> RowSums {
+  require bytes.size >= part_size, first_size == (bytes.size - 1) % row_size + 1
+  claim result.low.sum() == bytes[..first_size].sum()
+  claim result.high.sum() == weighted(bytes[..first_size])
+
+  if bytes.size < row_size {
+    row = parts.gathered<part_size>(bytes)
+    weights = part_weights[bytes.size * row_size..]
+    prove parts.are_weights(weights, bytes.size, part_size)
+    proof parts.counts_each_byte_once(row, weights, bytes, part_size)
+    row_sums(row, weights)
+  } else {
+    weights = sliding_weights[row_size - first_size..]
+    proof dots.counting_down(bytes[..row_size], weights, first_size, row_size)
+    row_sums(row_at(bytes, 0), weights)
+  }
+}
+
 // Also asks for the same row of the next block. That may be past the end of the slice, which helps
 // a caller who sums a buffer in pieces.
 inline fn streamed_row_sums(block: [u8], at: Size) -> RowSums {
   require at + row_size <= block.size
+  claim result.low.sum() == block[at..at + row_size].sum()
+  claim result.high.sum() == weighted(block[at..at + row_size])
 
   block.prefetch(at + block_size)
+  proof dots.counting_down(block[at..at + row_size], sliding_weights, row_size, row_size)
   row_sums(row_at(block, at), sliding_weights)
 }
 
@@ -123,6 +151,7 @@ spec fn all_at_most(lanes: [i32; lane_count], limit: Int) -> Bool {
 
 inline fn totals_by_byte(bytes: [u8]) -> Totals {
   require bytes.size < part_size
+  claim result.low == bytes.sum(), result.high == weighted(bytes)
 
   var low: u64 = 0, high: u64 = 0
   for byte in bytes {
@@ -135,6 +164,7 @@ inline fn totals_by_byte(bytes: [u8]) -> Totals {
 
 inline fn row_at(bytes: [u8], at: Size) -> Row {
   require at + row_size <= bytes.size
+  claim result[..] == bytes[at..at + row_size]
 
   var row = [u8(0); row_size]
   for k in 0..row_size { row[k] = bytes[at + k] }
@@ -144,6 +174,8 @@ inline fn row_at(bytes: [u8], at: Size) -> Row {
 // A byte whose weight is 0 is left out of both sums.
 inline fn row_sums(row: Row, weights: [Weight]) -> RowSums {
   require weights.size >= row_size
+  claim result.low.sum() == dots.counted(row, weights, row_size)
+  claim result.high.sum() == dots.weighed(row, weights, row_size)
 
   var weighed: [Weight; row_size] = [0; row_size], counted: [Flag; row_size] = [0; row_size]
   for k in 0..row_size { weighed[k] = weights[k] }
@@ -170,6 +202,7 @@ inline fn dot(row: Row, lane: Int, weight: fn(Int) -> i8) -> i32 {
 inline fn total(lanes: [i32; lane_count], limit: Int = 1 << 27) -> u64 {
   require limit <= 1 << 27, every k in 0..lane_count { 0 <= lanes[k] < limit }
   claim result < lane_count * limit
+  claim result == lanes.sum()
 
   var sum: i32 = 0
   for k in 0..lane_count {
