@@ -63,7 +63,7 @@ A hop takes 2 to 3 ns, whether the payload is 16 bytes or a gigabyte. To measure
 
 ## What's proved
 The proofs are about the checksum as plain.stet defines it, which reduces after every byte.
-- Patching a message's checksum as plain_patch.stet does gives exactly the changed message's checksum, for any field and any size of message. Patching a wrong checksum that way gives a wrong one.
+- `patched` turns a message's checksum into exactly the changed message's, for any field and any size of message. It turns a wrong checksum into a wrong one.
 - `patched` never allocates, and never panics if its field's sizes and place are valid.
 - A message passes its check after `relay` exactly if it did before, whatever its bytes are.
 - `relay` raises the hop count by one and leaves the payload alone. It refuses only a message that's too short or has made 65,535 hops, and then changes nothing. It never panics or allocates.
@@ -74,6 +74,5 @@ The proofs are about the checksum as plain.stet defines it, which reduces after 
 
 ## What's only tested, or checked at run time
 - **The fast summing code gives the same sums as plain.stet.** `sum`, `extended`, `seal` and `open` all rely on this. It's tested on generated inputs, on every size up to 18 KiB, around each size where the code changes its path, and on a gigabyte each of 255s and of varied bytes. None of its arithmetic wraps, so an overflow would panic and not give a wrong sum.
-- **`patched` gives the same answers as plain_patch.stet.** It's tested on generated inputs, on every size of field up to 18 KiB, and at the limits of the sums and of the message's size. `relay` doesn't rely on this.
 - `seal` makes a message that passes its check, and `open` accepts exactly those that do.
 - Times are only measured.

@@ -3,7 +3,7 @@
 // The laws sum with plain.stet, which is the checksum's definition.
 
 import ./plain { weighted }
-import ./plain_patch
+import ./plain_patch { is_corrected }
 import ./relaysum { Checksum, Sum, modulus }
 
 // Patching a message's checksum gives the changed message's, and patching any other checksum
@@ -17,9 +17,26 @@ pub proof fn patch_is_right_only_if_it_was(
 ) {
   require at <= end <= before.size == after.size
   require before[..at] == after[..at], before[end..] == after[end..]
-  claim (plain_patch.corrected(stored, before[at..end], after[at..end], before.size - end)
-      == plain.sum(after))
+  claim (stored.patched(before[at..end], after[at..end], at, before.size) == plain.sum(after))
     == (stored == plain.sum(before))
+
+  patched = stored.patched(before[at..end], after[at..end], at, before.size)
+  correction_is_right_only_if_it_was(stored, patched, before, after, at, end)
+}
+
+// The same law, for any code that corrects a checksum.
+pub proof fn correction_is_right_only_if_it_was(
+  stored: Checksum,
+  corrected: Checksum,
+  before: [u8],
+  after: [u8],
+  at: Size,
+  end: Size,
+) {
+  require at <= end <= before.size == after.size
+  require before[..at] == after[..at], before[end..] == after[end..]
+  require is_corrected(stored, corrected, before[at..end], after[at..end], before.size - end)
+  claim (corrected == plain.sum(after)) == (stored == plain.sum(before))
 
   plain.split_in_three(before, at, end)
   plain.split_in_three(after, at, end)

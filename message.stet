@@ -165,6 +165,6 @@ fn relay_by_patching(edit bytes: [u8]) fails RelayError {
     (hops + 1).be_bytes(),
     bytes.size - header_size,
   )
-  proof laws.patch_is_right_only_if_it_was(checksum, before, after, 0, 2)
+  proof laws.correction_is_right_only_if_it_was(checksum, patched, before, after, 0, 2)
   bytes.store_be64(0, patched.bits())
 }

@@ -1,8 +1,10 @@
 // Corrects a checksum for a changed field, as plain_patch.stet does, but without a loop over the
 // bytes. Where fields vary in size, the end of such a loop is mispredicted on nearly every call.
 
+import cost
 import ./parts
-import ./plain_patch
+import ./plain { weighted }
+import ./plain_patch { is_corrected }
 import ./relaysum { Checksum, Sum, modulus }
 import ./rows
 
@@ -28,6 +30,12 @@ data Change {
   high: Int where -(1 << 31) <= it <= 1 << 31,
 }
 
+// Whether this is exactly how a field's own two sums have changed.
+spec fn is_change(change: Change, old_bytes: [u8], new_bytes: [u8]) -> Bool {
+  change.low == new_bytes.sum() - old_bytes.sum()
+    and change.high == weighted(new_bytes) - weighted(old_bytes)
+}
+
 pub inline fn corrected(
   start: Checksum,
   old_bytes: [u8],
@@ -35,7 +43,9 @@ pub inline fn corrected(
   following: Size,
 ) -> Checksum {
   require new_bytes.size == old_bytes.size
-  tested claim same as plain_patch.corrected
+  claim is_corrected(start, result, old_bytes, new_bytes, following)
+  claim cost.steps() <= 2 * old_bytes.size + 2
+  claim same as plain_patch.corrected
 
   if 1 <= old_bytes.size <= max_short and following <= max_unreduced {
     change = if old_bytes.size < part_size {
@@ -57,9 +67,22 @@ fn corrected_in_stretches(
   following: Size,
 ) -> Checksum {
   require new_bytes.size == old_bytes.size
+  claim is_corrected(start, result, old_bytes, new_bytes, following)
+  claim cost.steps() <= 2 * old_bytes.size + 2
 
   var checksum = start
+  spec var done = 0
   for at in 0..old_bytes.size by rows.max_stretch {
+    invariant cost.steps() <= 2 * done + if done == old_bytes.size { 1 } else { 0 }
+    invariant done == min(at, old_bytes.size)
+    invariant is_corrected(
+      start,
+      checksum,
+      old_bytes[..done],
+      new_bytes[..done],
+      following + old_bytes.size - done,
+    )
+
     end = min(at + rows.max_stretch, old_bytes.size)
     before = rows.stretch_totals(old_bytes[at..end])
     after = rows.stretch_totals(new_bytes[at..end])
@@ -68,7 +91,12 @@ fn corrected_in_stretches(
       high: Int(after.high) - Int(before.high),
     }
 
-    checksum = moved(checksum, change, (following + old_bytes.size - end) % modulus)
+    rest = following + old_bytes.size - end
+    next = moved(checksum, change, rest % modulus)
+    prove is_corrected(checksum, next, old_bytes[at..end], new_bytes[at..end], rest)
+    proof plain_patch.corrections_join(start, checksum, next, old_bytes, new_bytes, at, end, rest)
+    checksum = next
+    spec done = end
   }
 
   checksum
@@ -77,6 +105,7 @@ fn corrected_in_stretches(
 // For one to three bytes, where the first, the middle and the last may be the same byte.
 inline fn tiny_change(old_bytes: [u8], new_bytes: [u8]) -> Change {
   require 1 <= old_bytes.size <= 3, new_bytes.size == old_bytes.size
+  claim is_change(result, old_bytes, new_bytes)
 
   size = old_bytes.size
   first = Int(new_bytes[0]) - Int(old_bytes[0])
@@ -87,6 +116,7 @@ inline fn tiny_change(old_bytes: [u8], new_bytes: [u8]) -> Change {
 
 inline fn short_change(old_bytes: [u8], new_bytes: [u8]) -> Change {
   require part_size <= old_bytes.size <= max_short, new_bytes.size == old_bytes.size
+  claim is_change(result, old_bytes, new_bytes)
 
   before = parts.gathered<part_size>(old_bytes)
   after = parts.gathered<part_size>(new_bytes)
@@ -94,6 +124,8 @@ inline fn short_change(old_bytes: [u8], new_bytes: [u8]) -> Change {
   for k in 0..max_short { differences[k] = i16(after[k]) - i16(before[k]) }
 
   row = old_bytes.size * max_short
+  proof parts.counts_each_byte_once(before, high_weights[row..], old_bytes, part_size)
+  proof parts.counts_each_byte_once(after, high_weights[row..], new_bytes, part_size)
   Change { low: dot(differences, low_weights[row..]), high: dot(differences, high_weights[row..]) }
 }
 
@@ -107,6 +139,8 @@ inline fn dot(differences: [Difference; max_short], weights: [Weight]) -> Int {
 
 inline fn moved(start: Checksum, change: Change, following: Size) -> Checksum {
   require following <= max_unreduced
+  claim result.low == (start.low + change.low).floor_mod(modulus)
+  claim result.high == (start.high + change.high + change.low * following).floor_mod(modulus)
 
   low = Int(start.low) + change.low
 

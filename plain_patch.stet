@@ -1,6 +1,6 @@
 // Corrects a checksum for a changed field, from the field's bytes and how many bytes follow it.
 //
-// This is the plain version, which the laws are proved of. patch.stet is tested against it.
+// This is the plain version. patch.stet is proved to give the same answers.
 
 import ./plain { weighted, weighted_join }
 import ./relaysum { Checksum, Sum, modulus }
@@ -20,6 +20,26 @@ pub spec fn is_corrected(
   high_change = weighted(new_bytes) - weighted(old_bytes) + low_change * following
   after.low == (before.low + low_change).floor_mod(modulus)
     and after.high == (before.high + high_change).floor_mod(modulus)
+}
+
+// Correcting for a field's front, and then for its next piece, corrects for both.
+pub proof fn corrections_join(
+  start: Checksum,
+  middle: Checksum,
+  last: Checksum,
+  old_bytes: [u8],
+  new_bytes: [u8],
+  at: Int,
+  end: Int,
+  rest: Int,
+) {
+  require 0 <= at <= end <= old_bytes.size == new_bytes.size
+  require is_corrected(start, middle, old_bytes[..at], new_bytes[..at], rest + end - at)
+  require is_corrected(middle, last, old_bytes[at..end], new_bytes[at..end], rest)
+  claim is_corrected(start, last, old_bytes[..end], new_bytes[..end], rest)
+
+  weighted_join(old_bytes[..at], old_bytes[at..end])
+  weighted_join(new_bytes[..at], new_bytes[at..end])
 }
 
 pub inline fn corrected(
@@ -58,11 +78,10 @@ fn corrected_in_pieces(
     )
 
     end = min(at + max_piece, old_bytes.size)
-    proof weighted_join(old_bytes[..at], old_bytes[at..end])
-    proof weighted_join(new_bytes[..at], new_bytes[at..end])
     rest = following + old_bytes.size - end
-    checksum = corrected_piece(checksum, old_bytes[at..end], new_bytes[at..end], rest)
-    at = end
+    next = corrected_piece(checksum, old_bytes[at..end], new_bytes[at..end], rest)
+    proof corrections_join(start, checksum, next, old_bytes, new_bytes, at, end, rest)
+    (checksum, at) = (next, end)
   }
 
   checksum

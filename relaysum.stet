@@ -47,7 +47,7 @@ pub inline fn Checksum.patched(
   message_size: Size,
 ) -> Checksum {
   require new_bytes.size == old_bytes.size, at + old_bytes.size <= message_size
-  tested claim plain_patch.is_corrected(
+  claim plain_patch.is_corrected(
     self,
     result,
     old_bytes,
