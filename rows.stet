@@ -94,12 +94,25 @@ pub simd fn stretch_totals(bytes: [u8]) -> Totals {
 
 pub simd fn block_totals(block: [u8]) -> Totals {
   require block.size == block_size
+  claim result.low == block.sum(), result.high == weighted(block)
 
   // In the second sum, a byte counts by its place `within` its row, and once more for each byte of
   // the `later_rows` of its stream, and of the `later_streams`.
   var low = [i32(0); lane_count], within = [i32(0); lane_count]
   var later_rows = [i32(0); lane_count], later_streams = [i32(0); lane_count]
   for row in 0..stream_rows {
+    invariant are_block_sums(
+      block,
+      row,
+      low.sum(),
+      within.sum() + later_rows.sum() * row_size,
+      later_streams.sum(),
+    )
+
+    proof next_row(block, row, 0)
+    proof next_row(block, row, 1)
+    proof next_row(block, row, 2)
+    proof next_row(block, row, 3)
     a = streamed_row_sums(block, row * row_size)
     b = streamed_row_sums(block, row * row_size + stream_size)
     c = streamed_row_sums(block, row * row_size + 2 * stream_size)
@@ -110,10 +123,52 @@ pub simd fn block_totals(block: [u8]) -> Totals {
     for k in 0..lane_count { later_streams[k] += 3 * a.low[k] + 2 * b.low[k] + c.low[k] }
   }
 
+  // The block is its four streams, one after another.
+  proof weighted_join(block[..stream_size], block[stream_size..2 * stream_size])
+  proof weighted_join(block[..2 * stream_size], block[2 * stream_size..3 * stream_size])
+  proof weighted_join(block[..3 * stream_size], block[3 * stream_size..])
   Totals {
     low: total(low),
     high: total(within) + total(later_rows) * row_size + total(later_streams) * stream_size,
   }
+}
+
+// Whether these are the sums of the first rows of all four streams.
+spec fn are_block_sums(
+  block: [u8],
+  row_count: Int,
+  low: Int,
+  high: Int,
+  later_streams: Int,
+) -> Bool {
+  require block.size == block_size, 0 <= row_count <= stream_rows
+
+  (a, b) = (stream_so_far(block, row_count, 0), stream_so_far(block, row_count, 1))
+  (c, d) = (stream_so_far(block, row_count, 2), stream_so_far(block, row_count, 3))
+  low == a.sum() + b.sum() + c.sum() + d.sum()
+    and high == weighted(a) + weighted(b) + weighted(c) + weighted(d)
+    and later_streams == 3 * a.sum() + 2 * b.sum() + c.sum()
+}
+
+// The first rows of one of a block's streams.
+spec fn stream_so_far(block: [u8], row_count: Int, stream: Int) -> [u8] {
+  require block.size == block_size, 0 <= row_count <= stream_rows, 0 <= stream < 4
+
+  block[stream * stream_size..stream * stream_size + row_count * row_size]
+}
+
+// What one more row adds to a stream's two sums.
+proof fn next_row(block: [u8], row: Int, stream: Int) {
+  require block.size == block_size, 0 <= row < stream_rows, 0 <= stream < 4
+
+  spec at = row * row_size + stream * stream_size
+  spec before = stream_so_far(block, row, stream)
+  spec after = stream_so_far(block, row + 1, stream)
+  claim after.sum() == before.sum() + block[at..at + row_size].sum()
+  claim weighted(after)
+    == weighted(before) + before.sum() * row_size + weighted(block[at..at + row_size])
+
+  weighted_join(before, block[at..at + row_size])
 }
 
 // Sums the first `first_size` bytes, by a read that stays inside the slice.
