@@ -63,6 +63,8 @@ A hop takes 2 to 3 ns, whether the payload is 16 bytes or a gigabyte. To measure
 
 ## What's proved
 The proofs are about the checksum as plain.stet defines it, which reduces after every byte.
+- `sum` and `extended` give those same sums, on one thread or on the cores, and never panic.
+- `seal` makes a message that passes its check, and `open` accepts exactly those that do.
 - `patched` turns a message's checksum into exactly the changed message's, for any field and any size of message. It turns a wrong checksum into a wrong one.
 - `patched` never allocates, and never panics if its field's sizes and place are valid.
 - A message passes its check after `relay` exactly if it did before, whatever its bytes are.
@@ -73,6 +75,4 @@ The proofs are about the checksum as plain.stet defines it, which reduces after 
 - `seal` stores the payload with a hop count of 0, and when `open` accepts a message, it returns the hop count and the payload that the message holds.
 
 ## What's only tested, or checked at run time
-- **The fast summing code gives the same sums as plain.stet.** `sum`, `extended`, `seal` and `open` all rely on this. It's tested on generated inputs, on every size up to 18 KiB, around each size where the code changes its path, and on a gigabyte each of 255s and of varied bytes. None of its arithmetic wraps, so an overflow would panic and not give a wrong sum.
-- `seal` makes a message that passes its check, and `open` accepts exactly those that do.
 - Times are only measured.

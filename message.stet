@@ -62,7 +62,8 @@ spec fn is_ordinary_hop(bytes: [u8]) -> Bool {
 pub fn seal(payload: [u8]) -> List<u8> {
   claim result.size == header_size + payload.size
   claim result.load_be16(checksum_size) == 0 and result[header_size..] == payload
-  tested claim is_intact(result)
+  claim is_intact(result)
+  claim never panics
 
   checksum = no_hops.extended(payload)
   var bytes = List<u8>()
@@ -70,6 +71,11 @@ pub fn seal(payload: [u8]) -> List<u8> {
   bytes.put_be64(checksum.bits())
   bytes.put_be16(0)
   bytes.extend(payload)
+
+  // The message holds that checksum, and then the bytes that it was made from.
+  prove bytes.load_be64(0) == checksum.bits()
+  prove bytes[checksum_size..] == [0, 0] + payload
+  proof plain.weighted_join([0, 0], payload)
   bytes
 }
 
@@ -79,7 +85,8 @@ pub fn open(bytes: [u8]) -> Contents fails OpenError {
     result.hops == bytes.load_be16(checksum_size) and result.payload == bytes[header_size..]
   }
 
-  tested claim succeeds == is_intact(bytes)
+  claim succeeds == is_intact(bytes)
+  claim never panics
   claim never allocates
 
   if bytes.size < header_size { fail :too_short }

@@ -6,6 +6,7 @@ import ./relaysum { Checksum, Sum, modulus }
 pub fn extended(start: Checksum, bytes: [u8]) -> Checksum {
   claim result.low == (start.low + bytes.sum()) % modulus
   claim result.high == (start.high + start.low * bytes.size + weighted(bytes)) % modulus
+  claim never panics
 
   var low = Int(start.low), high = Int(start.high)
   for at, byte in bytes {

@@ -7,6 +7,7 @@ pub module
 import cost
 import ./deferred
 import ./patch
+import ./plain
 import ./plain_patch
 
 // The largest prime that fits in 32 bits. Each byte of a message that's shorter than this has a
@@ -25,10 +26,18 @@ pub const empty: Checksum = Checksum { low: 1, high: 0 }
 
 // A long message is summed on all the cores. `empty.extended(bytes)` gives the same answer without
 // starting a thread or allocating.
-pub inline fn sum(bytes: [u8]) -> Checksum { deferred.extended_on_cores(empty, bytes) }
+pub inline fn sum(bytes: [u8]) -> Checksum {
+  claim same as plain.sum
+  claim never panics
+
+  deferred.extended_on_cores(empty, bytes)
+}
 
 // Returns the checksum of the bytes so far followed by these, for a message that comes in pieces.
 pub inline fn Checksum.extended(self, bytes: [u8]) -> Checksum {
+  claim result == plain.extended(self, bytes)
+  claim terminates
+  claim never panics
   claim never allocates
 
   deferred.extended(self, bytes)
