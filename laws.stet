@@ -1,30 +1,14 @@
 // The package's laws. This file has no "pub module" line, so the package's users can't import it.
 //
-// The laws sum with plain.stet, which is the checksum's definition.
+// The laws sum with plain.stet, which is the checksum's definition. proved.stet states them again
+// for the functions that a caller uses.
 
 import ./plain { weighted }
 import ./plain_patch { is_corrected }
 import ./relaysum { Checksum, Sum, modulus }
 
-// Patching a message's checksum gives the changed message's, and patching any other checksum
+// Correcting a message's checksum gives the changed message's, and correcting any other checksum
 // doesn't. The two messages are the same outside the field.
-pub proof fn patch_is_right_only_if_it_was(
-  stored: Checksum,
-  before: [u8],
-  after: [u8],
-  at: Size,
-  end: Size,
-) {
-  require at <= end <= before.size == after.size
-  require before[..at] == after[..at], before[end..] == after[end..]
-  claim (stored.patched(before[at..end], after[at..end], at, before.size) == plain.sum(after))
-    == (stored == plain.sum(before))
-
-  patched = stored.patched(before[at..end], after[at..end], at, before.size)
-  correction_is_right_only_if_it_was(stored, patched, before, after, at, end)
-}
-
-// The same law, for any code that corrects a checksum.
 pub proof fn correction_is_right_only_if_it_was(
   stored: Checksum,
   corrected: Checksum,

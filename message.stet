@@ -14,7 +14,7 @@ import ./plain_patch
 import ./laws
 import ./relaysum { Checksum, Sum, modulus }
 
-const checksum_size = 8
+internal const checksum_size = 8
 
 pub const header_size = checksum_size + 2
 pub const max_hops = 65_535

@@ -1,0 +1,106 @@
+// The package's rules as a caller meets them. These make only calls that a caller can make, so
+// they'd notice if a later change took the public functions away from what laws.stet is about.
+
+import ./laws
+import ./message { checksum_size, header_size, is_intact, max_hops }
+import ./plain
+import ./relaysum { Checksum, modulus, sum }
+
+// A message can be cut anywhere, and summed in pieces on one thread.
+pub proof fn pieces_sum_as_the_whole(bytes: [u8], cut: Size) {
+  require cut <= bytes.size
+  claim relaysum.empty.extended(bytes[..cut]).extended(bytes[cut..]) == sum(bytes)
+
+  plain.weighted_join(bytes[..cut], bytes[cut..])
+}
+
+// Patching a message's checksum gives the changed message's, and patching any other checksum
+// doesn't. The two messages are the same outside the field.
+pub proof fn patch_is_right_only_if_it_was(
+  stored: Checksum,
+  before: [u8],
+  after: [u8],
+  at: Size,
+  end: Size,
+) {
+  require at <= end <= before.size == after.size
+  require before[..at] == after[..at], before[end..] == after[end..]
+  claim (stored.patched(before[at..end], after[at..end], at, before.size) == sum(after))
+    == (stored == sum(before))
+
+  patched = stored.patched(before[at..end], after[at..end], at, before.size)
+  laws.correction_is_right_only_if_it_was(stored, patched, before, after, at, end)
+}
+
+// No good message is lost or altered on the way, and every hop is counted.
+pub fn arrives_as_sent(payload: [u8], relay_count: u16) -> Bool {
+  claim succeeds and result
+
+  var bytes = message.seal(payload)
+  for hops in 0..Int(relay_count) {
+    invariant is_intact(bytes)
+      and bytes.load_be16(checksum_size) == hops
+      and bytes[header_size..] == payload
+
+    message.relay(edit bytes)
+  }
+
+  contents = message.open(bytes)
+  contents.hops == relay_count and contents.payload == payload
+}
+
+// No number of relays makes a failing message pass.
+pub fn is_refused_after(edit bytes: [u8], relay_count: Size) -> Bool {
+  claim result == not is_intact(old bytes)
+
+  for _ in 0..relay_count {
+    invariant is_intact(bytes) == is_intact(old bytes)
+
+    message.relay(edit bytes) catch _ {}
+  }
+
+  _ = message.open(bytes) catch _ { return true }
+  false
+}
+
+// One changed byte makes a message fail, even in its hop count or in the checksum itself.
+pub proof fn changed_byte_fails(bytes: [u8], at: Size, wrong: u8) {
+  require is_intact(bytes), at < bytes.size, wrong != bytes[at]
+  claim not is_intact(bytes.with_item_at(at, wrong))
+
+  if at >= checksum_size {
+    prove bytes.with_item_at(at, wrong)[checksum_size..]
+      == bytes[checksum_size..].with_item_at(at - checksum_size, wrong)
+    laws.changed_byte_is_noticed(bytes[checksum_size..], at - checksum_size, wrong)
+  } else {
+    prove bytes.with_item_at(at, wrong)[checksum_size..] == bytes[checksum_size..]
+    prove bytes.with_item_at(at, wrong).load_be64(0) != bytes.load_be64(0) by { cases at }
+  }
+}
+
+// So does a swap of two different bytes, wherever they are, if they're less than the modulus apart.
+pub proof fn swap_fails(bytes: [u8], first: Size, second: Size) {
+  require is_intact(bytes), first < second < bytes.size, second - first < modulus
+  require bytes[first] != bytes[second]
+
+  spec swapped = bytes.with_item_at(first, bytes[second]).with_item_at(second, bytes[first])
+  claim not is_intact(swapped)
+
+  if first >= checksum_size {
+    prove swapped[checksum_size..]
+      == bytes[checksum_size..]
+        .with_item_at(first - checksum_size, bytes[second])
+        .with_item_at(second - checksum_size, bytes[first])
+    laws.swap_is_noticed(bytes[checksum_size..], first - checksum_size, second - checksum_size)
+  } else if second < checksum_size {
+    prove swapped[checksum_size..] == bytes[checksum_size..]
+    prove swapped.load_be64(0) != bytes.load_be64(0) by { cases first }
+  } else {
+    // The first sum changes, and the stored one either doesn't or changes by another amount.
+    prove swapped[checksum_size..]
+      == bytes[checksum_size..].with_item_at(second - checksum_size, bytes[first])
+    prove swapped[checksum_size..].sum()
+      == bytes[checksum_size..].sum() + bytes[first] - bytes[second]
+    prove not is_intact(swapped) by { cases first }
+  }
+}
