@@ -25,6 +25,7 @@ proof fn run_fits(start: Checksum, bytes: [u8]) {
   claim start.low + bytes.sum() < 1 << 64
   claim start.high + start.low * bytes.size + weighted(bytes) < 1 << 64
 
+  // No run is worse than the formula's, and that one fits.
   high_is_at_most_worst(start, bytes)
   limits_match_the_widths()
 }
@@ -164,11 +165,7 @@ fn shared_run_totals(run: [u8]) -> Totals {
   share_size = run.size.ceil_div(share_count).round_up(rows.block_size)
   var shares = [Totals { low: 0, high: 0 }; share_count]
   edit used = shares[..run.size.ceil_div(share_size)]
-  used.parallel_each((i, edit share) => {
-    invariant every k in 0..i { are_exact(used[k], run.chunk_up_to(k, share_size)) }
-
-    share = run_totals(run.chunk_up_to(i, share_size))
-  })
+  used.parallel_each((i, edit share) => { share = run_totals(run.chunk_up_to(i, share_size)) })
 
   joined_shares(run, used, share_size)
 }
@@ -184,11 +181,11 @@ inline fn joined_shares(run: [u8], shares: [Totals], share_size: Size) -> Totals
 
   var totals = Totals { low: 0, high: 0 }
   for i, share in shares {
+    // The shares so far cover the start of the run.
     invariant are_exact(totals, run[..min(i * share_size, run.size)])
 
     spec at = i * share_size
     spec end = min(at + share_size, run.size)
-    prove at < run.size and run.chunk_up_to(i, share_size) == run[at..end]
     prove are_exact(share, run[at..end]) and are_exact(totals, run[..at])
     proof next_piece(run, at, end)
     totals = joined(totals, share, run.chunk_up_to(i, share_size).size)

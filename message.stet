@@ -74,7 +74,6 @@ pub fn seal(payload: [u8]) -> List<u8> {
 
   // The message holds that checksum, and then the bytes that it was made from.
   prove bytes.load_be64(0) == checksum.bits()
-  prove bytes[checksum_size..] == [0, 0] + payload
   proof plain.weighted_join([0, 0], payload)
   bytes
 }

@@ -92,9 +92,7 @@ proof fn counts_so_far(row: [u8], weights: [Int], bytes: [u8], width: Int, k: In
 
     // An item is either a repeat, which weighs nothing, or the next byte.
     before = covered(bytes.size, width, k - 1)
-    if weights[k - 1] == 0 {
-      prove done.size == before
-    } else {
+    if weights[k - 1] != 0 {
       prove done.size == before + 1
         and weights[k - 1] == bytes.size - before
         and row[k - 1] == bytes[before]

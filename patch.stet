@@ -74,7 +74,8 @@ fn corrected_in_stretches(
   spec var done = 0
   for at in 0..old_bytes.size by rows.max_stretch {
     invariant cost.steps() <= 2 * done + if done == old_bytes.size { 1 } else { 0 }
-    invariant done == min(at, old_bytes.size)
+
+    // The checksum is right for a field that ends where the stretches so far do.
     invariant is_corrected(
       start,
       checksum,
@@ -93,7 +94,6 @@ fn corrected_in_stretches(
 
     rest = following + old_bytes.size - end
     next = moved(checksum, change, rest % modulus)
-    prove is_corrected(checksum, next, old_bytes[at..end], new_bytes[at..end], rest)
     proof plain_patch.corrections_join(start, checksum, next, old_bytes, new_bytes, at, end, rest)
     checksum = next
     spec done = end

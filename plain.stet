@@ -49,7 +49,9 @@ pub proof fn split_in_three(bytes: [u8], at: Int, end: Int) {
       + bytes[at..end].sum() * (bytes.size - end)
       + weighted(bytes[end..])
 
-  // Split off what's before the field, and then what's after it.
+  // Split off what's before the field.
   weighted_join(bytes[..at], bytes[at..])
+
+  // Then split off what's after it.
   weighted_join(bytes[at..end], bytes[end..])
 }

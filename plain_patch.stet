@@ -69,6 +69,7 @@ fn corrected_in_pieces(
 
   var checksum = start, at = 0
   while at < old_bytes.size {
+    // The checksum is right for a field that ends where the pieces so far do.
     invariant is_corrected(
       start,
       checksum,
