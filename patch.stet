@@ -2,6 +2,7 @@
 // bytes. Where fields vary in size, the end of such a loop is mispredicted on nearly every call.
 
 import cost
+import ./dots
 import ./parts
 import ./plain { weighted }
 import ./plain_patch { is_corrected }
@@ -126,11 +127,33 @@ inline fn short_change(old_bytes: [u8], new_bytes: [u8]) -> Change {
   row = old_bytes.size * max_short
   proof parts.counts_each_byte_once(before, high_weights[row..], old_bytes, part_size)
   proof parts.counts_each_byte_once(after, high_weights[row..], new_bytes, part_size)
+
+  // The differences' dot product is the difference of the two fields' own.
+  prove every k in 0..max_short { low_weights[row + k] == min(high_weights[row + k], 1) }
+  prove every n in 0..=max_short {
+    dotted(differences, high_weights[row..], n)
+      == dots.weighed(after, high_weights[row..], n) - dots.weighed(before, high_weights[row..], n)
+  }
+
+  prove every n in 0..=max_short {
+    dotted(differences, low_weights[row..], n)
+      == dots.counted(after, high_weights[row..], n) - dots.counted(before, high_weights[row..], n)
+  }
+
   Change { low: dot(differences, low_weights[row..]), high: dot(differences, high_weights[row..]) }
+}
+
+// The dot product of the first `count` items.
+spec fn dotted(differences: [Int], weights: [Int], count: Int) -> Int {
+  require 0 <= count <= differences.size, count <= weights.size
+
+  if count == 0 { return 0 }
+  dotted(differences, weights, count - 1) + differences[count - 1] * weights[count - 1]
 }
 
 inline fn dot(differences: [Difference; max_short], weights: [Weight]) -> Int {
   require weights.size >= max_short
+  claim result == dotted(differences, weights, max_short)
 
   var sum: i32 = 0
   for k in 0..max_short { sum += i32(differences[k]) * i32(weights[k]) }

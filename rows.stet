@@ -101,6 +101,11 @@ pub simd fn block_totals(block: [u8]) -> Totals {
   var low = [i32(0); lane_count], within = [i32(0); lane_count]
   var later_rows = [i32(0); lane_count], later_streams = [i32(0); lane_count]
   for row in 0..stream_rows {
+    // These bounds spare the proof that no lane overflows a long search.
+    invariant all_at_most(low, 4 * max_row_low * row)
+      and all_at_most(within, 4 * max_row_high * row)
+    invariant all_at_most(later_rows, 4 * max_row_low * stream_rows * row)
+    invariant all_at_most(later_streams, 6 * max_row_low * row)
     invariant are_block_sums(
       block,
       row,
@@ -117,10 +122,17 @@ pub simd fn block_totals(block: [u8]) -> Totals {
     b = streamed_row_sums(block, row * row_size + stream_size)
     c = streamed_row_sums(block, row * row_size + 2 * stream_size)
     d = streamed_row_sums(block, row * row_size + 3 * stream_size)
+    spec was = (low.sum(), within.sum(), later_rows.sum(), later_streams.sum())
     for k in 0..lane_count { later_rows[k] += low[k] }
     for k in 0..lane_count { low[k] += a.low[k] + b.low[k] + c.low[k] + d.low[k] }
     for k in 0..lane_count { within[k] += a.high[k] + b.high[k] + c.high[k] + d.high[k] }
     for k in 0..lane_count { later_streams[k] += 3 * a.low[k] + 2 * b.low[k] + c.low[k] }
+
+    // Adding lane by lane adds the lanes' totals. Without these, the proof takes a long search.
+    prove low.sum() == was.0 + a.low.sum() + b.low.sum() + c.low.sum() + d.low.sum()
+    prove within.sum() == was.1 + a.high.sum() + b.high.sum() + c.high.sum() + d.high.sum()
+    prove later_rows.sum() == was.2 + was.0
+    prove later_streams.sum() == was.3 + 3 * a.low.sum() + 2 * b.low.sum() + c.low.sum()
   }
 
   // The block is its four streams, one after another.
