@@ -62,17 +62,34 @@ A hop takes 2 to 3 ns, whether the payload is 16 bytes or a gigabyte. To measure
     stet build bench/load.stet -o tmp/load && tmp/load
 
 ## What's proved
-The proofs are about the checksum as plain.stet defines it, which reduces after every byte.
-- `sum` and `extended` give those same sums, on one thread or on the cores, and never panic.
-- `seal` makes a message that passes its check, and `open` accepts exactly those that do.
-- `patched` turns a message's checksum into exactly the changed message's, for any field and any size of message. It turns a wrong checksum into a wrong one.
-- `patched` never allocates, and never panics if its field's sizes and place are valid.
-- A message passes its check after `relay` exactly if it did before, whatever its bytes are.
-- `relay` raises the hop count by one and leaves the payload alone. It refuses only a message that's too short or has made 65,535 hops, and then changes nothing. It never panics or allocates.
-- A hop's steps have a fixed limit, and a patch's have one that depends only on its field's size. Whether a hop takes `relay`'s short way doesn't depend on the payload's size.
-- `extended` and `open` never allocate.
-- Changing one byte changes the checksum. So does swapping two different bytes that are less than 4,294,967,291 apart.
-- `seal` stores the payload with a hop count of 0, and when `open` accepts a message, it returns the hop count and the payload that the message holds.
+plain.stet defines the checksum, and reduces after every byte. The proofs are about the tuned code that you call, for every input. proved.stet states the main rules in a caller's terms.
+
+**Summing**
+- `sum` and `extended` give exactly plain.stet's sums, on one thread or on the cores, whole or in pieces.
+- They never panic, so no sum overflows before it's reduced. `extended` never allocates.
+- `from_bits` undoes `bits`, and never takes another number for the same checksum.
+
+**Patching**
+- `patched` turns a message's checksum into exactly the changed message's, for any field and any size of message. It turns a wrong checksum into a wrong one. Both hold only if you pass the field's real bytes and place, and the message's real size, which it can't check.
+- It never allocates, and never panics if the field's sizes and place are valid.
+- It takes at most two steps for each byte of the field, and two more, however large the message is. A step is about one pass of a loop.
+
+**Messages**
+- `seal` makes a message that passes its check, and `open` accepts exactly those that do. After up to 65,535 relays, `open` returns the payload that was sealed and the number of hops.
+- A message passes its check after any number of relays exactly if it did before, whatever its bytes are.
+- `relay` raises the hop count by one and leaves the payload alone. It refuses only a message that's too short or has made 65,535 hops, and then changes nothing.
+- A hop takes at most two steps. Whatever the payload's size, it stays on `relay`'s short way unless the hop count's last byte carries, the first sum wraps or a stored sum is too large to be real.
+- `seal`, `relay` and `open` never panic, and `relay` and `open` never allocate.
+
+**Noticing damage**
+- Changing one byte changes the checksum. So does swapping two different bytes that are less than 4,294,967,291 apart. A swap at exactly that distance, or a multiple of it, isn't noticed.
+- Either makes an intact message fail, even if it's in the hop count or in the checksum itself. Nothing is proved about whether other damage is noticed.
+
+The proofs trust Stet's compiler, its standard library, its way of counting steps, and that a parallel loop gives a plain loop's result. They don't cover running out of memory.
 
 ## What's only tested, or checked at run time
-- Times are only measured.
+- That `patched` panics on fields of unequal sizes, or on a field outside the message, is checked on every call. Tests try both, for each way of patching.
+- Which error `open` or `relay` gives when it refuses is only tested.
+- That plain.stet and the message's layout are as described above is tested on known answers.
+- The machine code is only tested. test/full_size.sh compares it with plain.stet on every size up to 18 KiB and on a gigabyte each of 255s and of varied bytes, with and without AVX-512. It runs only the vector code that your processor picks.
+- Times are only measured, since steps aren't time. That script allows 20 s for summing a gigabyte, and for a hundred million patches or hops.
