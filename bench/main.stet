@@ -94,10 +94,55 @@ fn relay_many_times(payload_size: Size) {
   check(message.open(bytes).hops == hops_per_trip, "every hop is counted")
 }
 
+// Times the two sizes by turns, and compares each one's best, so that a busy machine can't fail it.
+fn compare_sizes<E>(job: Str, small: Size, large: Size, work: fn(Size) fails E) fails E {
+  var best = [time_limit, time_limit]
+  for _ in 0..300 {
+    for i, size in [small, large] {
+      start = Clock.monotonic()
+      work(size)
+      best[i] = min(best[i], Clock.monotonic() - start)
+    }
+  }
+
+  Console.print("{job}: {best[0]} in a small message, and {best[1]} in a large one")
+  check(best[1] * 2 < best[0] * 3, "{job} take less than 1.5 times as long in a large message")
+}
+
+// A relay doesn't look for damage, so any bytes will do after a real header.
+fn hops_cost_the_same() {
+  var bytes = List.filled(gigabyte, u8(0))
+  header = message.seal("")
+  compare_sizes("50,000 hops", 32, gigabyte, size => {
+    bytes[..message.header_size].copy_from(header)
+    for _ in 0..50_000 { message.relay(edit bytes[..size]) }
+  })
+}
+
+// There's a field here for each way of patching.
+fn patches_cost_the_same() {
+  bytes = varied_bytes(1024)
+  var checksum = relaysum.empty
+  for field_size in [2, 8, 100] {
+    compare_sizes("20,000 patches of {field_size} bytes", 1024, gigabyte, size => {
+      for i in 0..20_000 {
+        at = i % 512
+        old_bytes = bytes[at..at + field_size]
+        checksum = checksum.patched(old_bytes, bytes[..field_size], at, size)
+      }
+    })
+  }
+
+  // Using the answer keeps the compiler from leaving the patches out.
+  Console.print("they end at {checksum.bits()}")
+}
+
 fn main() {
   sum_and_patch_every_size()
   sum_largest_bytes()
   sum_and_patch_varied_bytes()
   relay_many_times(16)
   relay_many_times(gigabyte)
+  hops_cost_the_same()
+  patches_cost_the_same()
 }
