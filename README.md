@@ -72,24 +72,24 @@ plain.stet defines the checksum, and reduces after every byte. The proofs are ab
 **Patching**
 - `patched` turns a message's checksum into exactly the changed message's, for any field and any size of message. It turns a wrong checksum into a wrong one. Both hold only if you pass the field's real bytes and place, and the message's real size, which it can't check.
 - It never allocates, and never panics if the field's sizes and place are valid.
-- It takes at most two steps for each byte of the field, and two more, however large the message is. A step is about one pass of a loop.
+- A field of 1 to 16 bytes stays on the short way, with up to 2^40 bytes after it.
 
 **Messages**
 - `seal` makes a message that passes its check, and `open` accepts exactly those that do. After up to 65,535 relays, `open` returns the payload that was sealed and the number of hops.
 - A message passes its check after any number of relays exactly if it did before, whatever its bytes are.
 - `relay` raises the hop count by one and leaves the payload alone. It refuses only a message that's too short or has made 65,535 hops, and then changes nothing.
-- A hop takes at most two steps. Whatever the payload's size, it stays on `relay`'s short way unless the hop count's last byte carries, the first sum wraps or a stored sum is too large to be real.
+- Whatever the payload's size, a hop stays on `relay`'s short way unless the hop count's last byte carries, the first sum wraps or a stored sum is too large to be real.
 - `seal`, `relay` and `open` never panic, and `relay` and `open` never allocate.
 
 **Noticing damage**
 - Changing one byte changes the checksum. So does swapping two different bytes that are less than 4,294,967,291 apart. A swap at exactly that distance, or a multiple of it, isn't noticed.
 - Either makes an intact message fail, even if it's in the hop count or in the checksum itself. Nothing is proved about whether other damage is noticed.
 
-The proofs trust Stet's compiler, its standard library, its way of counting steps, and that a parallel loop gives a plain loop's result. They don't cover running out of memory.
+The proofs trust Stet's compiler, its standard library, and that a parallel loop gives a plain loop's result. They don't cover running out of memory.
 
 ## What's only tested, or checked at run time
 - That `patched` panics on fields of unequal sizes, or on a field outside the message, is checked on every call. Tests try both, for each way of patching.
 - Which error `open` or `relay` gives when it refuses is only tested.
 - That plain.stet and the message's layout are as described above is tested on known answers.
 - The machine code is only tested. test/full_size.sh compares it with plain.stet on every size up to 18 KiB and on a gigabyte each of 255s and of varied bytes, with and without AVX-512. It runs only the vector code that your processor picks.
-- Times are only measured, since steps aren't time. That script allows 20 s for summing a gigabyte, and for a hundred million patches or hops.
+- That a patch's cost doesn't depend on the payload's size is only measured, since the proofs say which way a call takes and not how long that is. The script fails if hops or patches take 1.5 times as long in a gigabyte as in a small message. It also allows 20 s for summing a gigabyte, and for a hundred million patches or hops.

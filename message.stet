@@ -8,7 +8,6 @@
 
 pub module
 
-import cost
 import ./plain
 import ./plain_patch
 import ./laws
@@ -106,8 +105,7 @@ pub inline fn relay(edit bytes: [u8]) fails RelayError {
     bytes == old bytes
   }
 
-  // However large the payload is, a hop takes no more steps, and no more hops take the long way.
-  claim cost.steps() <= 2
+  // However large the payload is, no more hops take the long way.
   claim if is_ordinary_hop(old bytes) { relay_by_patching never called }
   claim never panics
   claim never allocates

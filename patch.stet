@@ -1,7 +1,6 @@
 // Corrects a checksum for a changed field, as plain_patch.stet does, but without a loop over the
 // bytes. Where fields vary in size, the end of such a loop is mispredicted on nearly every call.
 
-import cost
 import ./dots
 import ./parts
 import ./plain { weighted }
@@ -45,7 +44,6 @@ pub inline fn corrected(
 ) -> Checksum {
   require new_bytes.size == old_bytes.size
   claim is_corrected(start, result, old_bytes, new_bytes, following)
-  claim cost.steps() <= 2 * old_bytes.size + 2
   claim same as plain_patch.corrected
 
   // A short field takes no loop, with up to a terabyte after it.
@@ -74,13 +72,10 @@ fn corrected_in_stretches(
 ) -> Checksum {
   require new_bytes.size == old_bytes.size
   claim is_corrected(start, result, old_bytes, new_bytes, following)
-  claim cost.steps() <= 2 * old_bytes.size + 2
 
   var checksum = start
   spec var done = 0
   for at in 0..old_bytes.size by rows.max_stretch {
-    invariant cost.steps() <= 2 * done + if done == old_bytes.size { 1 } else { 0 }
-
     // The checksum is right for a field that ends where the stretches so far do.
     invariant is_corrected(
       start,

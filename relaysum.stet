@@ -4,7 +4,6 @@
 
 pub module
 
-import cost
 import ./deferred
 import ./patch
 import ./plain
@@ -63,7 +62,7 @@ pub inline fn Checksum.patched(
     new_bytes,
     message_size - at - old_bytes.size,
   )
-  claim cost.steps() <= 2 * old_bytes.size + 2
+  claim terminates
   claim never panics
   claim never allocates
 

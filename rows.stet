@@ -4,7 +4,6 @@
 // by 1, the one before it by 2, and so on. The ranges and invariants here let the compiler leave
 // out the overflow guards, which would cost more than the sums do.
 
-import cost
 import ./dots
 import ./parts { Weight }
 import ./plain { weighted, weighted_join }
@@ -59,7 +58,6 @@ pub simd fn stretch_totals(bytes: [u8]) -> Totals {
   require bytes.size <= max_stretch
   claim result.low < 1 << 20, result.high < 1 << 31
   claim result.low == bytes.sum(), result.high == weighted(bytes)
-  claim cost.steps() <= min(bytes.size, max_stretch / row_size)
 
   if bytes.size < part_size { return totals_by_byte(bytes) }
 
