@@ -25,8 +25,9 @@ proof fn run_fits(start: Checksum, bytes: [u8]) {
   claim start.low + bytes.sum() < 1 << 64
   claim start.high + start.low * bytes.size + weighted(bytes) < 1 << 64
 
-  // No run is worse than the formula's, and that one fits.
   high_is_at_most_worst(start, bytes)
+
+  // No run is worse than the formula's, and that one fits.
   limits_match_the_widths()
 }
 
