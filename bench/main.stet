@@ -105,7 +105,7 @@ fn compare_sizes<E>(job: Str, small: Size, large: Size, work: fn(Size) fails E) 
     }
   }
 
-  Console.print("{job}: {best[0]} in a small message, and {best[1]} in a large one")
+  Console.print("{job}: {best[0]} in {small} bytes, and {best[1]} in {large.with_commas()}")
   check(best[1] * 2 < best[0] * 3, "{job} take less than 1.5 times as long in a large message")
 }
 
@@ -119,18 +119,21 @@ fn hops_cost_the_same() {
   })
 }
 
-// There's a field here for each way of patching.
+// There's a field here for each way of patching. A patch is only told the message's size, so the
+// large message can be the largest that it accepts.
 fn patches_cost_the_same() {
   bytes = varied_bytes(1024)
   var checksum = relaysum.empty
   for field_size in [2, 8, 100] {
-    compare_sizes("20,000 patches of {field_size} bytes", 1024, gigabyte, size => {
-      for i in 0..20_000 {
-        at = i % 512
-        old_bytes = bytes[at..at + field_size]
-        checksum = checksum.patched(old_bytes, bytes[..field_size], at, size)
-      }
-    })
+    for large in [gigabyte, 1 << 56] {
+      compare_sizes("20,000 patches of {field_size} bytes", 1024, large, size => {
+        for i in 0..20_000 {
+          at = i % 512
+          old_bytes = bytes[at..at + field_size]
+          checksum = checksum.patched(old_bytes, bytes[..field_size], at, size)
+        }
+      })
+    }
   }
 
   // Using the answer keeps the compiler from leaving the patches out.
