@@ -46,10 +46,8 @@ pub inline fn corrected(
   claim is_corrected(start, result, old_bytes, new_bytes, following)
   claim same as plain_patch.corrected
 
-  // A short field takes no loop, with up to a terabyte after it.
-  claim if 1 <= old_bytes.size <= 16 and following <= 1 << 40 {
-    corrected_in_stretches never called
-  }
+  // A short field takes no loop, however many bytes follow it.
+  claim if 1 <= old_bytes.size <= 16 { corrected_in_stretches never called }
 
   if 1 <= old_bytes.size <= max_short and following <= max_unreduced {
     change = if old_bytes.size < part_size {
