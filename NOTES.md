@@ -2,7 +2,6 @@
 
 ## Open questions
 - Rule 5 doesn't hold for two bytes that are exactly 4,294,967,291 apart, or a multiple of that, since they have the same weight in the second sum. That takes a message of about 4 GiB or more. SPEC.md sets no limit on a message's size, so such messages are accepted. Should they be refused, or the sums be wider?
-- With more than 2^40 bytes after it, a short field is patched the way a long one is. That's slower by a fixed amount, and doesn't grow from there. Rule 6 is taken to allow that.
 - SPEC.md doesn't say what a relay does when the hop count is at its largest. It refuses the message, since starting again at 0 would hide a loop.
 - SPEC.md doesn't say whether a relay drops a message that it can see is damaged, as when a stored sum is too large to be real. It passes the message on, still failing, like any other damaged message.
 

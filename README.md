@@ -72,7 +72,7 @@ plain.stet defines the checksum, and reduces after every byte. The proofs are ab
 **Patching**
 - `patched` turns a message's checksum into exactly the changed message's, for any field and any size of message. It turns a wrong checksum into a wrong one. Both hold only if you pass the field's real bytes and place, and the message's real size, which it can't check.
 - It never allocates, and never panics if the field's sizes and place are valid.
-- A field of 1 to 16 bytes stays on the short way, with up to 2^40 bytes after it.
+- A field of 1 to 16 bytes stays on the short way, whatever the message's size.
 
 **Messages**
 - `seal` makes a message that passes its check, and `open` accepts exactly those that do. After up to 65,535 relays, `open` returns the payload that was sealed and the number of hops.
@@ -92,4 +92,4 @@ The proofs trust Stet's compiler, its standard library, and that a parallel loop
 - Which error `open` or `relay` gives when it refuses is only tested.
 - That plain.stet and the message's layout are as described above is tested on known answers.
 - The machine code is only tested. test/full_size.sh compares it with plain.stet on every size up to 18 KiB and on a gigabyte each of 255s and of varied bytes, with and without AVX-512. It runs only the vector code that your processor picks.
-- That a patch's cost doesn't depend on the payload's size is only measured, since the proofs say which way a call takes and not how long that is. The script fails if hops or patches take 1.5 times as long in a gigabyte as in a small message. It also allows 20 s for summing a gigabyte, and for a hundred million patches or hops.
+- That a patch's cost doesn't depend on the payload's size is only measured, since the proofs say which way a call takes and not how long that is. The script fails if hops or patches take 1.5 times as long in a gigabyte as in a small message, or if patches do in a message of 2^56 bytes. It also allows 20 s for summing a gigabyte, and for a hundred million patches or hops.

@@ -18,9 +18,6 @@ type Difference = i16 where -255 <= it <= 255
 const high_weights: List<Weight> = parts.weights(part_size).map(weight => Weight(weight))
 const low_weights: List<Weight> = high_weights.map(weight => min(weight, 1))
 
-// With up to this many bytes after a short field, their number needn't be reduced first.
-const max_unreduced = 1 << 40
-
 // A multiple of the modulus that's larger than any change, so that adding it leaves none negative.
 const bias = modulus << 29
 
@@ -49,7 +46,7 @@ pub inline fn corrected(
   // A short field takes no loop, however many bytes follow it.
   claim if 1 <= old_bytes.size <= 16 { corrected_in_stretches never called }
 
-  if 1 <= old_bytes.size <= max_short and following <= max_unreduced {
+  if 1 <= old_bytes.size <= max_short {
     change = if old_bytes.size < part_size {
       tiny_change(old_bytes, new_bytes)
     } else {
@@ -92,7 +89,7 @@ fn corrected_in_stretches(
     }
 
     rest = following + old_bytes.size - end
-    next = moved(checksum, change, rest % modulus)
+    next = moved(checksum, change, rest)
     proof plain_patch.corrections_join(start, checksum, next, old_bytes, new_bytes, at, end, rest)
     checksum = next
     spec done = end
@@ -158,15 +155,15 @@ inline fn dot(differences: [Difference; max_short], weights: [Weight]) -> Int {
   sum
 }
 
-inline fn moved(start: Checksum, change: Change, following: Size) -> Checksum {
-  require following <= max_unreduced
+inline fn moved(start: Checksum, change: Change, following: Int) -> Checksum {
+  require following >= 0
   claim result.low == (start.low + change.low).floor_mod(modulus)
   claim result.high == (start.high + change.high + change.low * following).floor_mod(modulus)
 
   low = Int(start.low) + change.low
 
   // Each byte after the field adds the first sum to the second once more.
-  high = Int(start.high) + change.high + change.low * following
+  high = Int(start.high) + change.high + change.low * (following % modulus)
 
   // The first sum moves so little that it seldom needs reducing.
   Checksum { low: if 0 <= low < modulus { Sum(low) } else { reduced(low) }, high: reduced(high) }

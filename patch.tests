@@ -70,7 +70,7 @@ fn noise(size: Size, seed: Int) -> List<u8> {
 test "every short size agrees with the plain version, at the limits of each number" {
   start_sum: Sum = each(0, modulus - 1)
   start = Checksum { low: start_sum, high: start_sum }
-  following = each(0, modulus, max_unreduced, max_unreduced + 1, 1 << 55)
+  following = each(0, modulus - 1, modulus, 1 << 40, (1 << 40) + 1, 1 << 55)
   for size in 0..=70 {
     fields = [List.filled(size, u8(0)), List.filled(size, u8(255)), noise(size, size)]
     for old_bytes in fields {
