@@ -78,6 +78,7 @@ plain.stet defines the checksum, and reduces after every byte. The proofs are ab
 - `seal` makes a message that passes its check, and `open` accepts exactly those that do. After up to 65,535 relays, `open` returns the payload that was sealed and the number of hops.
 - A message passes its check after any number of relays exactly if it did before, whatever its bytes are.
 - `relay` raises the hop count by one and leaves the payload alone. It refuses only a message that's too short or has made 65,535 hops, and then changes nothing.
+- `open` and `relay` fail with `:too_short` exactly when there's no whole header. Any other refusal is `:damaged` from `open`, or `:too_many_hops` from `relay`.
 - Whatever the payload's size, a hop stays on `relay`'s short way unless the hop count's last byte carries, the first sum wraps or a stored sum is too large to be real.
 - `seal`, `relay` and `open` never panic, and `relay` and `open` never allocate.
 
@@ -89,7 +90,6 @@ The proofs trust Stet's compiler, its standard library, and that a parallel loop
 
 ## What's only tested, or checked at run time
 - That `patched` panics on fields of unequal sizes, or on a field outside the message, is checked on every call. Tests try both, for each way of patching.
-- Which error `open` or `relay` gives when it refuses is only tested.
 - That plain.stet and the message's layout are as described above is tested on known answers.
 - The machine code is only tested. test/full_size.sh compares it with plain.stet on every size up to 18 KiB and on a gigabyte each of 255s and of varied bytes, with and without AVX-512. It runs only the vector code that your processor picks.
 - That a patch's cost doesn't depend on the payload's size is only measured, since the proofs say which way a call takes and not how long that is. The script fails if hops or patches take 1.5 times as long in a gigabyte as in a small message, or if patches do in a message of 2^56 bytes. It also allows 20 s for summing a gigabyte, and for a hundred million patches or hops.

@@ -84,6 +84,7 @@ pub fn open(bytes: [u8]) -> Contents fails OpenError {
   }
 
   claim succeeds == is_intact(bytes)
+  claim (fails :too_short) == (bytes.size < header_size)
   claim never panics
   claim never allocates
 
@@ -98,6 +99,7 @@ pub fn open(bytes: [u8]) -> Contents fails OpenError {
 pub inline fn relay(edit bytes: [u8]) fails RelayError {
   claim is_intact(bytes) == is_intact(old bytes)
   claim succeeds == (bytes.size >= header_size and (old bytes).load_be16(checksum_size) < max_hops)
+  claim (fails :too_short) == (bytes.size < header_size)
   claim if succeeds {
     bytes.load_be16(checksum_size) == (old bytes).load_be16(checksum_size) + 1
       and bytes[header_size..] == (old bytes)[header_size..]
@@ -142,6 +144,7 @@ pub inline fn relay(edit bytes: [u8]) fails RelayError {
 fn relay_by_patching(edit bytes: [u8]) fails RelayError {
   claim is_intact(bytes) == is_intact(old bytes)
   claim succeeds == (bytes.size >= header_size and (old bytes).load_be16(checksum_size) < max_hops)
+  claim (fails :too_short) == (bytes.size < header_size)
   claim if succeeds {
     bytes.load_be16(checksum_size) == (old bytes).load_be16(checksum_size) + 1
       and bytes[header_size..] == (old bytes)[header_size..]
