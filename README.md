@@ -66,12 +66,12 @@ plain.stet defines the checksum, and reduces after every byte. The proofs are ab
 
 **Summing**
 - `sum` and `extended` give exactly plain.stet's sums, on one thread or on the cores, whole or in pieces.
-- They never panic, so no sum overflows before it's reduced. `extended` never allocates.
+- They always finish and never panic, so no sum overflows before it's reduced. `extended` never allocates.
 - `from_bits` undoes `bits`, and never takes another number for the same checksum.
 
 **Patching**
 - `patched` turns a message's checksum into exactly the changed message's, for any field and any size of message. It turns a wrong checksum into a wrong one. Both hold only if you pass the field's real bytes and place, and the message's real size, which it can't check.
-- It never allocates, and never panics if the field's sizes and place are valid.
+- It always finishes, never allocates, and never panics if the field's sizes and place are valid.
 - A field of 1 to 16 bytes stays on the short way, whatever the message's size.
 
 **Messages**
@@ -80,7 +80,7 @@ plain.stet defines the checksum, and reduces after every byte. The proofs are ab
 - `relay` raises the hop count by one and leaves the payload alone. It refuses only a message that's too short or has made 65,535 hops, and then changes nothing.
 - `open` and `relay` fail with `:too_short` exactly when there's no whole header. Any other refusal is `:damaged` from `open`, or `:too_many_hops` from `relay`.
 - Whatever the payload's size, a hop stays on `relay`'s short way unless the hop count's last byte carries, the first sum wraps or a stored sum is too large to be real.
-- `seal`, `relay` and `open` never panic, and `relay` and `open` never allocate.
+- `seal`, `relay` and `open` always finish and never panic, and `relay` and `open` never allocate.
 
 **Noticing damage**
 - Changing one byte changes the checksum. So does swapping two different bytes that are less than 4,294,967,291 apart. A swap at exactly that distance, or a multiple of it, isn't noticed.

@@ -62,6 +62,7 @@ pub fn seal(payload: [u8]) -> List<u8> {
   claim result.size == header_size + payload.size
   claim result.load_be16(checksum_size) == 0 and result[header_size..] == payload
   claim is_intact(result)
+  claim terminates
   claim never panics
 
   checksum = no_hops.extended(payload)
@@ -85,6 +86,7 @@ pub fn open(bytes: [u8]) -> Contents fails OpenError {
 
   claim succeeds == is_intact(bytes)
   claim (fails :too_short) == (bytes.size < header_size)
+  claim terminates
   claim never panics
   claim never allocates
 
@@ -109,6 +111,7 @@ pub inline fn relay(edit bytes: [u8]) fails RelayError {
 
   // However large the payload is, no more hops take the long way.
   claim if is_ordinary_hop(old bytes) { relay_by_patching never called }
+  claim terminates
   claim never panics
   claim never allocates
 

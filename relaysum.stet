@@ -27,6 +27,7 @@ pub const empty: Checksum = Checksum { low: 1, high: 0 }
 // starting a thread or allocating.
 pub inline fn sum(bytes: [u8]) -> Checksum {
   claim same as plain.sum
+  claim terminates
   claim never panics
 
   deferred.extended_on_cores(empty, bytes)
