@@ -63,6 +63,9 @@ pub inline fn Checksum.patched(
     new_bytes,
     message_size - at - old_bytes.size,
   )
+
+  // Every field goes to patch.stet, whose claim keeps a short one on the short way.
+  claim patch.corrected returned result
   claim terminates
   claim never panics
   claim never allocates
