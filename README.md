@@ -84,7 +84,8 @@ plain.stet defines the checksum, and reduces after every byte. The proofs are ab
 
 **Noticing damage**
 - Changing one byte changes the checksum. So does swapping two different bytes that are less than 4,294,967,291 apart. A swap at exactly that distance, or a multiple of it, isn't noticed.
-- Either makes an intact message fail, even if it's in the hop count or in the checksum itself. Nothing is proved about whether other damage is noticed.
+- Either makes an intact message fail, even if it's in the hop count or in the checksum itself.
+- Any damage to two bytes, wherever they are, makes an intact message of up to 4,294,967,291 bytes fail. Damage to three or more can go unnoticed, as with any Fletcher checksum: `020` can become `101`, and `19` and `28` can change places.
 
 The proofs trust Stet's compiler, its standard library, and that a parallel loop gives a plain loop's result. They don't cover running out of memory.
 

@@ -61,6 +61,29 @@ pub proof fn swap_is_noticed(bytes: [u8], first: Size, second: Size) {
   modulus_has_no_small_factor((Int(bytes[first]) - bytes[second]).abs(), second - first)
 }
 
+// So does any damage to two bytes that are that close.
+pub proof fn two_changed_bytes_are_noticed(bytes: [u8], first: Size, a: u8, second: Size, b: u8) {
+  require first < second < bytes.size, second - first < modulus, a != bytes[first]
+  claim plain.sum(bytes.with_item_at(first, a).with_item_at(second, b)) != plain.sum(bytes)
+
+  // The first sum only misses it if one byte has gained just what the other lost.
+  if a + b == bytes[first] + bytes[second] {
+    weighted_with_item(bytes, first, a)
+    weighted_with_item(bytes.with_item_at(first, a), second, b)
+    modulus_has_no_small_factor((Int(a) - bytes[first]).abs(), second - first)
+  }
+}
+
+// One changed byte moves both sums, so damage to just one of the stored sums can't hide it.
+pub proof fn changed_byte_moves_both_sums(bytes: [u8], at: Size, wrong: u8) {
+  require at < bytes.size < modulus, wrong != bytes[at]
+  claim plain.sum(bytes.with_item_at(at, wrong)).low != plain.sum(bytes).low
+  claim plain.sum(bytes.with_item_at(at, wrong)).high != plain.sum(bytes).high
+
+  weighted_with_item(bytes, at, wrong)
+  modulus_has_no_small_factor((Int(wrong) - bytes[at]).abs(), bytes.size - at)
+}
+
 proof fn weighted_with_item(bytes: [u8], at: Int, byte: u8) {
   require 0 <= at < bytes.size
   claim weighted(bytes.with_item_at(at, byte))

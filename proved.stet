@@ -87,3 +87,23 @@ pub proof fn swap_fails(bytes: [u8], first: Size, second: Size) {
       == bytes[checksum_size..].sum() + bytes[first] - bytes[second]
   }
 }
+
+// So does any damage to two bytes, in a message of up to `modulus` bytes. Three can go unnoticed.
+pub proof fn two_changed_bytes_fail(bytes: [u8], first: Size, a: u8, second: Size, b: u8) {
+  require is_intact(bytes), first < second < bytes.size <= modulus
+  require a != bytes[first], b != bytes[second]
+
+  spec damaged = bytes.with_item_at(first, a).with_item_at(second, b)
+  claim not is_intact(damaged)
+
+  spec covered = bytes[checksum_size..]
+  if first >= checksum_size {
+    laws.two_changed_bytes_are_noticed(covered, first - checksum_size, a, second - checksum_size, b)
+  } else if second < checksum_size {
+    prove damaged.load_be64(0) != bytes.load_be64(0)
+  } else {
+    // Both sums change, and only one of the stored ones does.
+    prove damaged[checksum_size..] == covered.with_item_at(second - checksum_size, b)
+    laws.changed_byte_moves_both_sums(covered, second - checksum_size, b)
+  }
+}
