@@ -57,7 +57,7 @@ These are the best of five runs on a shared Xeon server with AVX-512 and four co
 | The same in pieces of 64 KiB, where one core's reading of memory is the limit | 0.7 s |
 | A hundred million patches to fields of 1 to 16 bytes, with a few of up to 4 KiB | 1.7 s |
 
-A hop takes 2 to 3 ns, whether the payload is 16 bytes or a gigabyte. To measure your own machine, which takes about 5 s and 1 GB of memory:
+A hop takes 2 to 3 ns, whether the payload is 16 bytes or a gigabyte. With several gigabytes, where the second sum wraps on most hops, it takes up to about 7 ns. To measure your own machine, which takes about 5 s and 1 GB of memory:
 
     stet build bench/load.stet -o tmp/load && tmp/load
 
@@ -87,7 +87,7 @@ plain.stet defines the checksum, and reduces after every byte. The proofs are ab
 - Either makes an intact message fail, even if it's in the hop count or in the checksum itself.
 - Any damage to two bytes, wherever they are, makes an intact message of up to 4,294,967,291 bytes fail. Damage to three or more can go unnoticed, as with any Fletcher checksum: `020` can become `101`, and `19` and `28` can change places.
 
-The proofs trust Stet's compiler, its standard library, and that a parallel loop gives a plain loop's result. They don't cover running out of memory.
+The proofs trust Stet's compiler, its standard library, and that a parallel loop gives a plain loop's result. They don't cover running out of memory. That a call never allocates isn't checked for a JavaScript build.
 
 ## What's only tested, or checked at run time
 - That `patched` panics on fields of unequal sizes, or on a field outside the message, is checked on every call. Tests try both, for each way of patching.
