@@ -100,6 +100,7 @@ pub proof fn two_changed_bytes_fail(bytes: [u8], first: Size, a: u8, second: Siz
   if first >= checksum_size {
     laws.two_changed_bytes_are_noticed(covered, first - checksum_size, a, second - checksum_size, b)
   } else if second < checksum_size {
+    // The stored checksum changes, and the bytes that it covers don't.
     prove damaged.load_be64(0) != bytes.load_be64(0)
   } else {
     // Both sums change, and only one of the stored ones does.
