@@ -1,0 +1,54 @@
+// Frames, which say where a message starts and ends in a stream of bytes. Numbers are big-endian.
+//
+//   bytes 0 and 1    C3 5A
+//   bytes 2 to 5     the message's size
+//   bytes 6 to 13    the checksum of those six bytes, as `Checksum.bits` gives it
+//   the rest         the message
+//
+// The first 14 bytes are the lead.
+
+pub module
+
+import ./message { header_size }
+import ./relaysum
+
+const marker = 0xc35a
+const size_at = 2
+const checksum_at = 6
+
+pub const lead_size = 14
+pub const max_message_size = 4_294_967_291
+
+pub type MessageSize = Int where header_size <= it <= max_message_size
+pub type WrapError = too_short | too_large
+
+WrapError is Shown {
+  fn text(self) -> Text {
+    match self {
+      :too_short => "the message is shorter than its header"
+      :too_large => "a frame can't hold more than {max_message_size.with_commas()} bytes"
+    }
+  }
+}
+
+// Returns a message's frame. It doesn't look for damage in the message.
+pub fn wrap(bytes: [u8]) -> List<u8> fails WrapError {
+  if bytes.size < header_size { fail :too_short }
+  if bytes.size > max_message_size { fail :too_large }
+
+  var framed = List<u8>()
+  framed.reserve_exact(lead_size + bytes.size)
+  framed.put_be16(marker)
+  framed.put_be32(u32(bytes.size))
+  framed.put_be64(relaysum.empty.extended(framed).bits())
+  framed.extend(bytes)
+  framed
+}
+
+// Returns the size in the lead that these bytes start with, or none if there's no good lead there.
+internal inline fn message_size(bytes: [u8]) -> MessageSize? {
+  if bytes.size < lead_size or bytes.load_be16(0) != marker { return none }
+  checksum = relaysum.empty.extended(bytes[..checksum_at])
+  if bytes.load_be64(checksum_at) != checksum.bits() { return none }
+  MessageSize.of(bytes.load_be32(size_at))
+}
