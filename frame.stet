@@ -17,16 +17,31 @@ const size_at = 2
 const checksum_at = 6
 
 pub const lead_size = 14
+
+// The lead and the message's header, which are all that a relay needs.
+pub const head_size = lead_size + header_size
+
 pub const max_message_size = 4_294_967_291
 
 pub type MessageSize = Int where header_size <= it <= max_message_size
 pub type WrapError = too_short | too_large
+pub type RelayError = too_short | bad_lead | too_many_hops
 
 WrapError is Shown {
   fn text(self) -> Text {
     match self {
       :too_short => "the message is shorter than its header"
       :too_large => "a frame can't hold more than {max_message_size.with_commas()} bytes"
+    }
+  }
+}
+
+RelayError is Shown {
+  fn text(self) -> Text {
+    match self {
+      :too_short => "a relay needs the frame's first {head_size} bytes"
+      :bad_lead => "the frame doesn't start with a good lead"
+      :too_many_hops => "the message has already made {message.max_hops} hops"
     }
   }
 }
@@ -43,6 +58,17 @@ pub fn wrap(bytes: [u8]) -> List<u8> fails WrapError {
   framed.put_be64(relaysum.empty.extended(framed).bits())
   framed.extend(bytes)
   framed
+}
+
+// Raises the hop count and corrects the checksum, given a frame's first `head_size` bytes or more.
+// Returns the payload's size, which is how many more bytes there are to pass on after those.
+pub fn relay(edit bytes: [u8]) -> Size fails RelayError {
+  if bytes.size < head_size { fail :too_short }
+  size = message_size(bytes) else fail :bad_lead
+
+  // The header is whole, so the hop count is the only reason left to refuse it.
+  message.relay_header(edit bytes[lead_size..head_size], size) catch _ { fail :too_many_hops }
+  size - header_size
 }
 
 // Returns the size in the lead that these bytes start with, or none if there's no good lead there.

@@ -28,3 +28,50 @@ test "a lead with a flipped bit is bad" {
   bytes[each(0..14)] ^= u8(1) << each(0..8)
   expect message_size(bytes) is none
 }
+
+test "a frame is relayed by its first 24 bytes" {
+  var head = copy framed("hi")[..24]
+  expect relay(edit head) == 2
+  expect head == lead(12) + [0, 0, 0x01, 0x40, 0, 0, 0, 0xd3, 0, 1]
+}
+
+test "a relay refuses too few bytes, then a bad lead, then too many hops, and changes nothing" {
+  (size, is_bad, is_spent) = (each(0, 13, 23, 24, 26), each(false, true), each(false, true))
+  var bytes = framed("hi")
+  if is_bad { bytes[5] = 0x0d }
+  if is_spent { bytes.store_be16(22, 0xffff) }
+
+  before = bytes
+  if size < 24 {
+    expect relay(edit bytes[..size]) fails :too_short
+  } else if is_bad {
+    expect relay(edit bytes[..size]) fails :bad_lead
+  } else if is_spent {
+    expect relay(edit bytes[..size]) fails :too_many_hops
+  }
+
+  expect bytes == before
+}
+
+test "relaying a frame leaves what relaying its message does" (
+  header: [u8; 10],
+  payload: List<u8>,
+) {
+  var whole = concat([header, payload])
+  var bytes = wrap(whole)
+  _ = relay(edit bytes[..each(24, bytes.size)]) catch :too_many_hops { 0 }
+  message.relay(edit whole) catch :too_many_hops {}
+  expect bytes == wrap(whole)
+}
+
+// A payload of zeros leaves the first sum alone, so its checksum is known without summing it.
+test "the largest frame's checksum is patched by the lead's size" {
+  size = 4_294_967_291
+  var head = concat([lead(u32(size)), u32(size - 8).be_bytes(), [0, 0, 0, 1, 0, 0]])
+  for hops in 1..=600 {
+    expect relay(edit head) == size - 10
+    low = 1 + hops / 256 + hops % 256
+    expect head.load_be32(14) == (1 + hops / 256 + low * (size - 9)) % relaysum.modulus
+    expect head.load_be32(18) == low and head.load_be16(22) == hops
+  }
+}

@@ -57,6 +57,33 @@ spec fn is_ordinary_hop(bytes: [u8]) -> Bool {
     and stored.low + 1 < modulus
 }
 
+// Whether the header has changed as one hop changes it, in a message of `size` bytes.
+internal spec fn is_hop(before: [u8], after: [u8], size: Int) -> Bool {
+  if before.size < header_size or after.size < header_size { return false }
+  if after.load_be16(checksum_size) != before.load_be16(checksum_size) + 1 { return false }
+  stored =
+    Checksum.from_bits(before.load_be64(0)) else return after.load_be64(0) == before.load_be64(0)
+
+  Checksum.from_bits(after.load_be64(0)) is some(patched)
+    and plain_patch.is_corrected(
+      stored,
+      patched,
+      before[checksum_size..header_size],
+      after[checksum_size..header_size],
+      size - header_size,
+    )
+}
+
+proof fn hop_is_intact_only_if_it_was(before: [u8], after: [u8]) {
+  require is_hop(before, after, before.size), after[header_size..] == before[header_size..]
+  claim is_intact(after) == is_intact(before)
+
+  stored = Checksum.from_bits(before.load_be64(0)) else return
+  patched = Checksum.from_bits(after.load_be64(0)) else return
+  (old_covered, covered) = (before[checksum_size..], after[checksum_size..])
+  laws.correction_is_right_only_if_it_was(stored, patched, old_covered, covered, 0, 2)
+}
+
 // Returns a message that has made no hops.
 pub fn seal(payload: [u8]) -> List<u8> {
   claim result.size == header_size + payload.size
@@ -115,42 +142,54 @@ pub inline fn relay(edit bytes: [u8]) fails RelayError {
   claim never panics
   claim never allocates
 
+  spec before = bytes
+  relay_header(edit bytes, bytes.size)
+  proof hop_is_intact_only_if_it_was(before, bytes)
+}
+
+// Relays a message of `size` bytes, of which `bytes` may be just the start.
+internal inline fn relay_header(edit bytes: [u8], size: Size) fails RelayError {
+  proved require bytes.size <= size
+  claim succeeds == (bytes.size >= header_size and (old bytes).load_be16(checksum_size) < max_hops)
+  claim (fails :too_short) == (bytes.size < header_size)
+  claim if succeeds {
+    is_hop(old bytes, bytes, size) and bytes[header_size..] == (old bytes)[header_size..]
+  } else {
+    bytes == old bytes
+  }
+
   // Nearly always, only the hop count's last byte goes up. That adds 1 to the first sum, and 1 to
   // the second for each byte from there to the end.
   if bytes.size >= header_size {
     last_hop_byte = bytes[header_size - 1]
     stored_high = bytes.load_be32(0)
-    high = stored_high + (bytes.size - (header_size - 1))
+    high = stored_high + (size - (header_size - 1))
     low = bytes.load_be32(4)
 
     // The stored sum has to be a real one. Testing `high` first nearly always settles that too.
     if last_hop_byte < 255 and low < modulus - 1 and (high < modulus or stored_high < modulus) {
-      spec before = bytes[checksum_size..]
       spec stored = Checksum { low: Sum(low), high: Sum(stored_high) }
       prove Checksum.from_bits(bytes.load_be64(0)) == stored
       bytes.store_be32(0, u32(if high < modulus { high } else { high % modulus }))
       bytes.store_be32(4, low + 1)
       bytes[header_size - 1] = last_hop_byte + 1
 
-      // The stores have made just the change that the law is about.
-      prove Checksum.from_bits(bytes.load_be64(0)) == laws.raised(stored, before.size - 1)
-      prove bytes[checksum_size..] == before.with_item_at(1, last_hop_byte + 1)
-      proof laws.raising_is_right_only_if_it_was(stored, before, 1)
+      // The stores have made just the change that a hop makes.
+      prove Checksum.from_bits(bytes.load_be64(0)) == laws.raised(stored, size - (header_size - 1))
       return
     }
   }
 
-  relay_by_patching(edit bytes)
+  relay_by_patching(edit bytes, size)
 }
 
-// Does what `relay` does, for any message.
-fn relay_by_patching(edit bytes: [u8]) fails RelayError {
-  claim is_intact(bytes) == is_intact(old bytes)
+// Does what `relay_header` does, for any header.
+fn relay_by_patching(edit bytes: [u8], size: Size) fails RelayError {
+  proved require bytes.size <= size
   claim succeeds == (bytes.size >= header_size and (old bytes).load_be16(checksum_size) < max_hops)
   claim (fails :too_short) == (bytes.size < header_size)
   claim if succeeds {
-    bytes.load_be16(checksum_size) == (old bytes).load_be16(checksum_size) + 1
-      and bytes[header_size..] == (old bytes)[header_size..]
+    is_hop(old bytes, bytes, size) and bytes[header_size..] == (old bytes)[header_size..]
   } else {
     bytes == old bytes
   }
@@ -162,19 +201,12 @@ fn relay_by_patching(edit bytes: [u8]) fails RelayError {
   hops = bytes.load_be16(checksum_size)
   if hops == max_hops { fail :too_many_hops }
 
-  spec before = bytes[checksum_size..]
   stored = Checksum.from_bits(bytes.load_be64(0))
   bytes.store_be16(checksum_size, hops + 1)
-  spec after = bytes[checksum_size..]
 
   // A stored number that no message could have is left as it is, and so goes on failing.
   checksum = stored else return
-  patched = plain_patch.corrected(
-    checksum,
-    hops.be_bytes(),
-    (hops + 1).be_bytes(),
-    bytes.size - header_size,
-  )
-  proof laws.correction_is_right_only_if_it_was(checksum, patched, before, after, 0, 2)
+  patched =
+    plain_patch.corrected(checksum, hops.be_bytes(), (hops + 1).be_bytes(), size - header_size)
   bytes.store_be64(0, patched.bits())
 }

@@ -71,6 +71,6 @@ test "the short way through a relay agrees with patching, at each of its limits"
 
   var patched = copy bytes
   relay(edit bytes)
-  relay_by_patching(edit patched)
+  relay_by_patching(edit patched, patched.size)
   expect bytes == patched
 }
