@@ -13,6 +13,8 @@ import ./message { header_size }
 import ./relaysum
 
 const marker = 0xc35a
+internal const first_byte: u8 = u8(marker >> 8)
+
 const size_at = 2
 const checksum_at = 6
 

@@ -1,0 +1,114 @@
+import ./helpers { framed, lead }
+
+fn delivered(offset: Int, payload: [u8], hops: u16 = 0) -> Report {
+  Report { offset, outcome: :delivered(hops, payload) }
+}
+
+fn undelivered(offset: Int, outcome: Outcome) -> Report { Report { offset, outcome } }
+
+// The stream whole, a byte at a time, and cut in two at each place.
+fn cuttings(stream: [u8]) -> List<List<[u8]>> {
+  var all: List<List<[u8]>> = [[stream], stream.chunks(1).list()]
+  for cut in 0..=stream.size { all.push([stream[..cut], stream[cut..]]) }
+  all
+}
+
+fn Receiver.receive_all(edit self, pieces: [[u8]]) -> List<Report> {
+  var reports = List<Report>()
+  for piece in pieces { reports.append(@receive(piece)) }
+  reports
+}
+
+test "frames are found after a false start, without the line going quiet" {
+  stream = concat([[0xc3, 0x5a, 0], framed("hi"), framed("")])
+  for pieces in cuttings(stream) {
+    var receiver = Receiver.new(1000)
+    expect receiver.receive_all(pieces) == [delivered(3, "hi"), delivered(29, "")]
+    expect receiver.passed_over == 3
+  }
+}
+
+test "a frame that lost bytes doesn't take the next one with it" {
+  stream = concat([framed("belt 4: 310 t/h")[..34], framed("hi")])
+  for pieces in cuttings(stream) {
+    var receiver = Receiver.new(1000)
+    expect receiver.receive_all(pieces) == [undelivered(0, :damaged), delivered(34, "hi")]
+    expect receiver.passed_over == 34
+  }
+}
+
+test "a frame over the limit is reported as soon as its lead has come" {
+  stream = framed("ore") + framed("hi")
+  for pieces in cuttings(stream) {
+    var receiver = Receiver.new(12), reports = List<Report>(), given = 0
+    for piece in pieces {
+      reports.append(receiver.receive(piece))
+      given += piece.size
+      expect reports.is_empty() == (given < 14)
+    }
+
+    expect reports == [undelivered(0, :too_large), delivered(27, "hi")]
+  }
+}
+
+test "a quiet line cuts a frame short, and offsets go on counting" {
+  stream = concat([framed(List.filled(100, u8(0)))[..30], framed("hi")])
+  for pieces in cuttings(stream) {
+    var receiver = Receiver.new(1000)
+    expect receiver.receive_all(pieces) == []
+    expect receiver.quiet() == [undelivered(0, :cut_short), delivered(30, "hi")]
+    expect receiver.receive(framed("hi")) == [delivered(56, "hi")]
+    expect receiver.passed_over == 30
+  }
+}
+
+test "a frame inside a delivered one is only payload" {
+  payload = concat([framed("hi"), "!"])
+  stream = framed(payload)
+  for pieces in cuttings(stream) {
+    var receiver = Receiver.new(1000)
+    expect receiver.receive_all(pieces) == [delivered(0, payload)]
+    expect receiver.quiet() == [] and receiver.passed_over == 0
+  }
+}
+
+test "a frame inside a damaged one is delivered" {
+  var stream = framed(concat([framed("hi"), "!"]))
+  stream[50] = '?'
+  for pieces in cuttings(stream) {
+    var receiver = Receiver.new(1000)
+    expect receiver.receive_all(pieces) == [undelivered(0, :damaged), delivered(24, "hi")]
+    expect receiver.quiet() == [] and receiver.passed_over == 25
+  }
+}
+
+test "after 48 relays, a damaged frame still fails and an intact one is delivered" {
+  var stream = framed("hi") + framed("hi")
+  stream[25] = 'o'
+  for _ in 0..48 {
+    for at in [0, 26] { expect frame.relay(edit stream[at..at + 24]) == 2 }
+  }
+
+  for pieces in cuttings(stream) {
+    var receiver = Receiver.new(1000)
+    expect receiver.receive_all(pieces) == [undelivered(0, :damaged), delivered(26, "hi", hops: 48)]
+  }
+}
+
+test "a frame isn't put together across a quiet line" {
+  (stream, cut) = (framed("hi"), each(1..26))
+  var receiver = Receiver.new(1000)
+  expect receiver.receive(stream[..cut]) == [] and receiver.passed_over == 0
+  reports = receiver.quiet()
+  if cut < 14 { expect reports == [] } else { expect reports == [undelivered(0, :cut_short)] }
+  expect receiver.receive(stream[cut..]) == [] and receiver.passed_over == 26
+}
+
+test "a limit may be smaller or larger than any message" {
+  var strict = Receiver.new(each(0, 9))
+  expect strict.receive(framed("")) == [undelivered(0, :too_large)]
+
+  var lax = Receiver.new(1 << 56)
+  expect lax.receive(lead(4_294_967_292) + lead(4_294_967_291)) == []
+  expect lax.quiet() == [undelivered(14, :cut_short)]
+}
