@@ -1,4 +1,5 @@
 import ./helpers { framed, lead }
+import ./plain
 
 fn delivered(offset: Int, payload: [u8], hops: u16 = 0) -> Report {
   Report { offset, outcome: :delivered(hops, payload) }
@@ -111,4 +112,82 @@ test "a limit may be smaller or larger than any message" {
   var lax = Receiver.new(1 << 56)
   expect lax.receive(lead(4_294_967_292) + lead(4_294_967_291)) == []
   expect lax.quiet() == [undelivered(14, :cut_short)]
+}
+
+// The ticket's rules, applied afresh to all that has come since the line was last quiet, which was
+// at the offset `start`. Returns the reports, and how many of these bytes were passed over.
+fn model(stream: [u8], start: Int, limit: Int, is_quiet: Bool) -> (List<Report>, Int) {
+  var reports = List<Report>(), at = 0, passed_over = 0
+  while at < stream.size {
+    rest = stream[at..]
+    size = rest.be32(2) else 0
+    end = 14 + Int(size)
+    if rest[0] == 0xc3 and rest.size < 14 and not is_quiet { break }
+    if rest[0] == 0xc3 and 10 <= size <= 4_294_967_291 and rest.starts_with(lead(size)) {
+      if size > limit {
+        reports.push(undelivered(start + at, :too_large))
+      } else if rest.size < end {
+        if not is_quiet { break }
+        reports.push(undelivered(start + at, :cut_short))
+      } else if rest.be64(14) != plain.sum(rest[22..end]).bits() {
+        reports.push(undelivered(start + at, :damaged))
+      } else {
+        reports.push(delivered(start + at, rest[24..end], rest.load_be16(22)))
+        at += end
+        continue
+      }
+    }
+
+    at += 1
+    passed_over += 1
+  }
+
+  (reports, passed_over)
+}
+
+// Something that happens at the end of a stream. A `u8` is a size or a distance from the end.
+type Event = send(u8) | noise(List<u8>) | false_lead(u8) | lose(u8) | flip(u8) | carry_all
+type Events = List<Event> where it.size <= 12
+
+fn stream_of(events: [Event]) -> List<u8> {
+  var stream = framed("first")
+  for event in events {
+    match event {
+      :send(size) => stream.extend(framed(List.filled_by(3 * Int(size), i => u8.wrap(i * 65))))
+      :noise(bytes) => stream.extend(bytes)
+      :false_lead(size) => stream.extend(lead(3 * u32(size)))
+      :lose(back) => stream.remove(stream.size - 1 - back % stream.size)
+      :flip(back) => stream[stream.size - 1 - back % stream.size] ^= 1
+      :carry_all => stream = framed(stream)
+    }
+  }
+
+  stream
+}
+
+type Call = receive(u8) | receive_rest | quiet
+
+test "a receiver agrees with the model after every call" (events: Events, calls: List<Call>) {
+  stream = stream_of(events)
+  limit = each(15, 400, 100_000)
+  var receiver = Receiver.new(limit), reports = List<Report>()
+  var start = 0, end = 0, passed_earlier = 0
+  for call in calls + [:receive_rest, :quiet] {
+    piece = match call {
+      :receive(size) => stream[end..].first_items(size)
+      :receive_rest => stream[end..]
+      :quiet => stream[..0]
+    }
+
+    reports.append(if call is :quiet { receiver.quiet() } else { receiver.receive(piece) })
+    end += piece.size
+    (expected, passed_over) = model(stream[start..end], start, limit, call is :quiet)
+    expect reports == expected
+    expect receiver.passed_over == passed_earlier + passed_over
+    if call is :quiet {
+      reports.clear()
+      start = end
+      passed_earlier += passed_over
+    }
+  }
 }
