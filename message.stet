@@ -118,7 +118,13 @@ pub fn open(bytes: [u8]) -> Contents fails OpenError {
   claim never allocates
 
   if bytes.size < header_size { fail :too_short }
-  checksum = relaysum.empty.extended(bytes[checksum_size..])
+  open_summed(bytes, relaysum.empty.extended(bytes[checksum_size..]))
+}
+
+// Does what `open` does, for a caller that has summed the bytes after the stored checksum.
+internal inline fn open_summed(bytes: [u8], checksum: Checksum) -> Contents fails OpenError {
+  proved require bytes.size >= header_size
+
   if bytes.load_be64(0) != checksum.bits() { fail :damaged }
   Contents { hops: bytes.load_be16(checksum_size), payload: bytes[header_size..] }
 }

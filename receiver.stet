@@ -66,7 +66,7 @@ inline fn Receiver.step(edit self, is_quiet: Bool, edit reports: List<Report>) -
   outcome: Outcome = if size > @limit {
     :too_large
   } else if held >= end {
-    opened(@backlog, end)
+    opened(edit @backlog, end)
   } else if is_quiet {
     :cut_short
   } else {
@@ -81,8 +81,9 @@ inline fn Receiver.step(edit self, is_quiet: Bool, edit reports: List<Report>) -
 }
 
 // Checks the message of the frame that the backlog starts with, which ends at `end`.
-fn opened(held: Backlog, end: Size) -> Outcome {
-  contents = message.open(held.bytes()[lead_size..end]) catch _ { return :damaged }
+fn opened(edit held: Backlog, end: Size) -> Outcome {
+  checksum = held.sum(lead_size + message.checksum_size, end)
+  contents = message.open_summed(held.bytes()[lead_size..end], checksum) catch _ { return :damaged }
   :delivered(contents.hops, contents.payload)
 }
 
