@@ -1,6 +1,9 @@
-// Sends three messages along a conveyor of relays. Two of them are damaged on the way.
+// Sends three messages along a conveyor of relays. Two of them are damaged on the way. Then
+// sends frames over a line that loses bytes.
 
+import relaysum/frame
 import relaysum/message
+import relaysum/receiver { Receiver, Report }
 
 const relay_count = 48
 
@@ -36,10 +39,46 @@ fn send(trip: Trip) {
   Console.print("arrived  {contents.payload.utf8_lossy()}, after {contents.hops} hops")
 }
 
+// Returns a payload's frame as it leaves the last relay.
+fn relayed_frame(payload: Str) -> List<u8> {
+  var bytes = frame.wrap(message.seal(payload))
+  for _ in 0..relay_count { _ = frame.relay(edit bytes[..frame.head_size]) }
+  bytes
+}
+
+fn show(reports: [Report]) {
+  for report in reports {
+    outcome = match report.outcome {
+      :delivered(hops, payload) => "{payload.utf8_lossy()}, after {hops} hops"
+      :too_large => "too large"
+      :damaged => "damaged"
+      :cut_short => "cut short"
+    }
+
+    Console.print("frame at {report.offset}: {outcome}")
+  }
+}
+
+fn send_over_noisy_line() {
+  var stream = List<u8>()
+  for (payload, lost) in [("belt 4: 310 t/h", 5), ("stop belt 2", 0), ("bearing at 91 C", 3)] {
+    bytes = relayed_frame(payload)
+    stream.extend(bytes[..bytes.size - lost])
+    Console.print("framed   {payload}, and the line lost {lost} bytes")
+  }
+
+  var line = Receiver.new(limit: 1000)
+  for piece in stream.chunks(7) { show(line.receive(piece)) }
+  show(line.quiet())
+  Console.print("passed over {line.passed_over} bytes")
+}
+
 fn main() {
   send(Trip { payload: "belt 4: 310 t/h" })
   send(Trip { payload: "stop belt 2", accident: :flipped_bit(10), at_relay: 17 })
 
   // A plain sum of the bytes would miss this one.
   send(Trip { payload: "bearing at 91 C", accident: :swapped_bytes(11, 12), at_relay: 30 })
+
+  send_over_noisy_line()
 }
