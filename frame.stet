@@ -10,7 +10,8 @@
 pub module
 
 import ./message { header_size }
-import ./relaysum
+import ./plain
+import ./relaysum { Checksum }
 
 const marker = 0xc35a
 internal const first_byte: u8 = u8(marker >> 8)
@@ -48,8 +49,26 @@ RelayError is Shown {
   }
 }
 
+// What it means for bytes to start with a good lead, by the checksum's plain definition.
+pub spec fn has_good_lead(bytes: [u8]) -> Bool {
+  bytes.size >= 14
+    and bytes[0] == 0xc3
+    and bytes[1] == 0x5a
+    and 10 <= bytes.load_be32(2) <= 4_294_967_291
+    and Checksum.from_bits(bytes.load_be64(6)) == plain.sum(bytes[..6])
+}
+
 // Returns a message's frame. It doesn't look for damage in the message.
 pub fn wrap(bytes: [u8]) -> List<u8> fails WrapError {
+  claim succeeds == (10 <= bytes.size <= 4_294_967_291)
+  claim (fails :too_short) == (bytes.size < 10)
+  claim if succeeds {
+    has_good_lead(result) and result.load_be32(2) == bytes.size and result[14..] == bytes
+  }
+
+  claim terminates
+  claim never panics
+
   if bytes.size < header_size { fail :too_short }
   if bytes.size > max_message_size { fail :too_large }
 
@@ -65,6 +84,23 @@ pub fn wrap(bytes: [u8]) -> List<u8> fails WrapError {
 // Raises the hop count and corrects the checksum, given a frame's first `head_size` bytes or more.
 // Returns the payload's size, which is how many more bytes there are to pass on after those.
 pub fn relay(edit bytes: [u8]) -> Size fails RelayError {
+  claim (fails :too_short) == (bytes.size < 24)
+  claim (fails :bad_lead) == (bytes.size >= 24 and not has_good_lead(old bytes))
+  claim succeeds
+    == (bytes.size >= 24 and has_good_lead(old bytes) and (old bytes).load_be16(22) < 65_535)
+  claim if succeeds {
+    result == bytes.load_be32(2) - 10
+      and message.is_hop((old bytes)[14..24], bytes[14..24], bytes.load_be32(2))
+      and bytes[..14] == (old bytes)[..14]
+      and bytes[24..] == (old bytes)[24..]
+  } else {
+    bytes == old bytes
+  }
+
+  claim terminates
+  claim never panics
+  claim never allocates
+
   if bytes.size < head_size { fail :too_short }
   size = message_size(bytes) else fail :bad_lead
 
@@ -75,6 +111,9 @@ pub fn relay(edit bytes: [u8]) -> Size fails RelayError {
 
 // Returns the size in the lead that these bytes start with, or none if there's no good lead there.
 internal inline fn message_size(bytes: [u8]) -> MessageSize? {
+  claim (result is not none) == has_good_lead(bytes)
+  claim if result is some(size) { size == bytes.load_be32(2) }
+
   if bytes.size < lead_size or bytes.load_be16(0) != marker { return none }
   checksum = relaysum.empty.extended(bytes[..checksum_at])
   if bytes.load_be64(checksum_at) != checksum.bits() { return none }

@@ -133,6 +133,7 @@ internal inline fn open_summed(bytes: [u8], checksum: Checksum) -> Contents fail
 // damaged message too, which `open` still refuses.
 pub inline fn relay(edit bytes: [u8]) fails RelayError {
   claim is_intact(bytes) == is_intact(old bytes)
+  claim if succeeds { is_hop(old bytes, bytes, bytes.size) }
   claim succeeds == (bytes.size >= header_size and (old bytes).load_be16(checksum_size) < max_hops)
   claim (fails :too_short) == (bytes.size < header_size)
   claim if succeeds {

@@ -1,6 +1,7 @@
 // The package's rules as a caller meets them. These make only calls that a caller can make, so
 // they'd notice if a later change took the public functions away from what laws.stet is about.
 
+import ./frame
 import ./laws
 import ./message { checksum_size, header_size, is_intact, max_hops }
 import ./plain
@@ -107,4 +108,33 @@ pub proof fn two_changed_bytes_fail(bytes: [u8], first: Size, a: u8, second: Siz
     prove damaged[checksum_size..] == covered.with_item_at(second - checksum_size, b)
     laws.changed_byte_moves_both_sums(covered, second - checksum_size, b)
   }
+}
+
+// Relaying a frame by its first 24 bytes, or more, leaves the same message as relaying it whole.
+pub fn frame_relays_as_its_message(edit bytes: [u8], edit whole: [u8], given: Size) -> Bool {
+  proved require frame.has_good_lead(bytes) and bytes.load_be32(2) == whole.size
+  require bytes[14..] == whole, 24 <= given <= bytes.size
+  claim result
+
+  spec before = whole
+  _ = frame.relay(edit bytes[..given]) catch _ {
+    message.relay(edit whole) catch _ { return bytes[14..] == whole }
+    return false
+  }
+
+  message.relay(edit whole) catch _ { return false }
+  prove (old bytes)[14..24] == before[..10]
+  proof hop_has_one_result(before, bytes[14..24], whole)
+  prove bytes[24..] == whole[10..]
+  bytes[14..] == whole
+}
+
+proof fn hop_has_one_result(before: [u8], header: [u8], whole: [u8]) {
+  require message.is_hop(before, whole, before.size), header.size == header_size
+  require message.is_hop(before[..header_size], header, before.size)
+  claim header == whole[..header_size]
+
+  prove header.load_be64(0) == whole.load_be64(0)
+  prove header[..8] == whole[..8]
+  prove header[8..10] == whole[8..10]
 }

@@ -82,6 +82,8 @@ inline fn Receiver.step(edit self, is_quiet: Bool, edit reports: List<Report>) -
 
 // Checks the message of the frame that the backlog starts with, which ends at `end`.
 fn opened(edit held: Backlog, end: Size) -> Outcome {
+  require frame.head_size <= end <= held.bytes().size
+
   checksum = held.sum(lead_size + message.checksum_size, end)
   contents = message.open_summed(held.bytes()[lead_size..end], checksum) catch _ { return :damaged }
   :delivered(contents.hops, contents.payload)
