@@ -5,6 +5,7 @@ pub module
 import ./backlog { Backlog }
 import ./frame { lead_size }
 import ./message
+import ./search { Finding, Line, Verdict }
 
 // A delivered frame has its hop count and its payload.
 pub type Outcome = delivered(u16, List<u8>) | too_large | damaged | cut_short
@@ -21,37 +22,121 @@ pub type Receiver {
 
   // How many of the bytes before those weren't in a delivered frame.
   pub readonly passed_over: Int,
+
+  // Every byte that it has been given. This takes no memory.
+  stream: ProofOnly<List<u8>> = proof_only([]),
+}
+  claim 0 <= @passed_over <= @offset <= @stream.size <= Int.max_value()
+  claim @backlog.bytes() == @stream[@offset..]
+
+internal spec fn Receiver.position(self) -> Int { @offset }
+
+// The line once `more` has come too.
+internal spec fn Receiver.line(self, more: [u8], is_quiet: Bool) -> Line {
+  Line { stream: @stream + more, limit: @limit, is_quiet }
+}
+
+internal spec fn Outcome.verdict(self) -> Verdict {
+  match self {
+    :delivered(hops, payload) => :delivered(hops, payload)
+    :too_large => :too_large
+    :damaged => :damaged
+    :cut_short => :cut_short
+  }
+}
+
+internal spec fn as_findings(reports: [Report]) -> [Finding] {
+  reports.map(report => Finding { offset: report.offset, verdict: report.outcome.verdict() })
+}
+
+// Whether a receiver has searched this line just as search.stet defines it.
+internal spec fn has_searched(
+  before: Receiver,
+  after: Receiver,
+  line: Line,
+  reports: [Report],
+) -> Bool {
+  after.stream == line.stream
+    and after.limit == line.limit
+    and as_findings(reports) == search.findings(line, before.offset)
+    and after.offset == search.stop(line, before.offset)
+    and after.passed_over == before.passed_over + search.passed_over(line, before.offset)
 }
 
 // `limit` is the size of the largest message that it accepts, which counts the header.
 pub fn Receiver.new(limit: Size) -> Receiver {
+  claim result.line([], false) == Line { stream: [], limit, is_quiet: false }
+  claim result.position() == 0 and result.passed_over == 0
+
   Receiver { limit, backlog: Backlog.new(), offset: 0, passed_over: 0 }
 }
 
 // Takes the stream's next piece, and returns the reports that it settles.
 pub fn Receiver.receive(edit self, piece: [u8]) -> List<Report> {
+  claim has_searched(old self, self, (old self).line(piece, is_quiet: false), result)
+
+  // Between calls it holds less than one frame, so it stores less than two and a piece.
+  claim @backlog.bytes().size < 14 + @limit
+  claim @backlog.stored() <= 2 * (old self).backlog.bytes().size + piece.size
+  claim terminates
+  claim never panics except [offsets_ran_out]
+
+  if piece.size > Int.max_value() - @offset - @backlog.bytes().size { offsets_ran_out() }
   @backlog.add(piece)
-  @search(is_quiet: false)
+  @stream = proof_only(@stream + piece)
+  @settle(is_quiet: false)
 }
 
 // Says that the line has gone quiet. Returns the remaining reports, and keeps no bytes.
 pub fn Receiver.quiet(edit self) -> List<Report> {
-  reports = @search(is_quiet: true)
+  claim has_searched(old self, self, (old self).line([], is_quiet: true), result)
+  claim @offset == @stream.size and @backlog.stored() == 0
+  claim terminates
+  claim never panics
+
+  reports = @settle(is_quiet: true)
   @backlog = Backlog.new()  // This gives its memory back.
   reports
 }
 
-fn Receiver.search(edit self, is_quiet: Bool) -> List<Report> {
+fn offsets_ran_out() -> never { panic("an offset can't count 2^63 bytes") }
+
+fn Receiver.settle(edit self, is_quiet: Bool) -> List<Report> {
+  claim has_searched(old self, self, (old self).line([], is_quiet), result)
+
+  spec line = @line([], is_quiet)
   var reports = List<Report>()
-  while @step(is_quiet, edit reports) {}
+  loop {
+    // What's been done and what's left make up the whole search.
+    invariant @stream == line.stream and @limit == line.limit
+    invariant as_findings(reports) + search.findings(line, @offset)
+      == search.findings(line, old @offset)
+    invariant search.stop(line, @offset) == search.stop(line, old @offset)
+    invariant @passed_over + search.passed_over(line, @offset)
+      == old @passed_over + search.passed_over(line, old @offset)
+    decreases line.stream.size - @offset
+
+    if not @step(is_quiet, edit reports) { break }
+  }
+
   reports
 }
 
 // Gets past a frame or some noise. Returns false if that has to wait for more bytes.
 inline fn Receiver.step(edit self, is_quiet: Bool, edit reports: List<Report>) -> Bool {
+  spec line = (old self).line([], is_quiet)
+  claim @stream == old @stream and @limit == old @limit
+  claim if result { @offset > old @offset } else { search.verdict(line, @offset) is :unsettled }
+  claim as_findings(reports) + search.findings(line, @offset)
+    == as_findings(old reports) + search.findings(line, old @offset)
+  claim search.stop(line, @offset) == search.stop(line, old @offset)
+  claim @passed_over + search.passed_over(line, @offset)
+    == old @passed_over + search.passed_over(line, old @offset)
+
   held = @backlog.bytes().size
   noise = @backlog.bytes().find_or_end(frame.first_byte)
   if noise > 0 {
+    proof search.noise_is_passed_over(line, @offset, @offset + noise)
     @pass_over(noise)
     return true
   }
@@ -83,6 +168,15 @@ inline fn Receiver.step(edit self, is_quiet: Bool, edit reports: List<Report>) -
 // Checks the message of the frame that the backlog starts with, which ends at `end`.
 fn opened(edit held: Backlog, end: Size) -> Outcome {
   require frame.head_size <= end <= held.bytes().size
+  claim held.bytes() == (old held).bytes() and held.stored() == (old held).stored()
+
+  spec bytes = (old held).bytes()[14..end]
+  claim result.verdict()
+    == if message.is_intact(bytes) {
+      Verdict.delivered(bytes.load_be16(8), bytes[10..])
+    } else {
+      Verdict.damaged
+    }
 
   checksum = held.sum(lead_size + message.checksum_size, end)
   contents = message.open_summed(held.bytes()[lead_size..end], checksum) catch _ { return :damaged }
