@@ -1,0 +1,175 @@
+// The rules for receiving. Each call of a receiver is proved to follow search.stet, so these laws
+// are about that, and the last ones state them again through the calls that a caller makes.
+
+import ./frame { has_good_lead }
+import ./message { is_intact }
+import ./receiver { Receiver, Report, as_findings, has_searched }
+import ./search { Finding, Line, findings, frame_end, next, passed_over, stop, verdict }
+
+// Whether `early` is this line as it was at some time before it went quiet.
+spec fn is_earlier(early: Line, line: Line) -> Bool {
+  not early.is_quiet and early.limit == line.limit and early.stream.is_prefix_of(line.stream)
+}
+
+// Neither more bytes nor a quiet line changes a verdict that's settled.
+proof fn verdict_is_final(early: Line, line: Line, at: Int) {
+  require is_earlier(early, line), verdict(early, at) is not :unsettled
+  claim verdict(line, at) == verdict(early, at) and next(line, at) == next(early, at)
+
+  prove line.stream[at] == early.stream[at]
+
+  if at + 14 <= early.stream.size {
+    prove line.stream[at..at + 14] == early.stream[at..at + 14]
+    end = frame_end(early, at)
+    prove frame_end(line, at) == end
+    if end <= early.stream.size {
+      prove line.stream[at + 14..end] == early.stream[at + 14..end]
+    }
+  }
+}
+
+// So searching part of a stream, and going on from where that stopped, is one search of it all.
+pub proof fn search_resumes(early: Line, line: Line, at: Int) {
+  require is_earlier(early, line)
+  decreases max(early.stream.size - at, 0)
+  claim findings(line, at) == findings(early, at) + findings(line, stop(early, at))
+  claim stop(line, at) == stop(line, stop(early, at))
+  claim passed_over(line, at) == passed_over(early, at) + passed_over(line, stop(early, at))
+
+  if verdict(early, at) is not :unsettled {
+    verdict_is_final(early, line, at)
+    search_resumes(early, line, next(early, at))
+  }
+}
+
+// Whether these bytes of the stream are one whole frame within the limit, whose message is intact.
+spec fn is_intact_frame(line: Line, at: Int, end: Int) -> Bool {
+  opaque
+
+  0 <= at
+    and at + 14 <= end <= line.stream.size
+    and has_good_lead(line.stream[at..at + 14])
+    and line.stream[at..at + 14].load_be32(2) == end - at - 14 <= line.limit
+    and is_intact(line.stream[at + 14..end])
+}
+
+// Whether what's delivered here, if anything, is just what an intact frame at its offset holds.
+spec fn is_genuine(line: Line, finding: Finding) -> Bool {
+  opaque
+
+  :delivered(hops, payload) = finding.verdict else return true
+  (at, end) = (finding.offset, finding.offset + 24 + payload.size)
+  is_intact_frame(line, at, end)
+    and hops == line.stream[at + 14..end].load_be16(8)
+    and payload == line.stream[at + 24..end]
+}
+
+pub proof fn only_intact_frames_are_delivered(line: Line, at: Int) {
+  decreases max(line.stream.size - at, 0)
+  claim every finding in findings(line, at) { is_genuine(line, finding) }
+
+  if verdict(line, at) is not :unsettled {
+    prove is_genuine(line, Finding { offset: at, verdict: verdict(line, at) })
+    only_intact_frames_are_delivered(line, next(line, at))
+  }
+}
+
+// Whether this is the delivery of a frame that the byte at `offset` is part of.
+spec fn covers(finding: Finding, offset: Int) -> Bool {
+  finding.verdict is :delivered(_, payload)
+    and finding.offset <= offset < finding.offset + 24 + payload.size
+}
+
+// Offsets rise, so no frame is reported twice, and none is reported from inside a delivered one.
+pub proof fn reports_are_in_order(line: Line, at: Int) {
+  decreases max(line.stream.size - at, 0)
+
+  spec all = findings(line, at)
+  claim every finding in all { finding.offset >= at }
+  claim every j in 0..all.size {
+    every i in 0..j {
+      all[i].offset < all[j].offset and not covers(all[i], all[j].offset)
+    }
+  }
+
+  if verdict(line, at) is not :unsettled {
+    prove if verdict(line, at) is :delivered(_, payload) {
+      next(line, at) == at + 24 + payload.size
+    }
+
+    reports_are_in_order(line, next(line, at))
+  }
+}
+
+// Once the line is quiet, each intact frame has been delivered, or starts inside one that has.
+pub proof fn no_intact_frame_is_missed(line: Line, at: Int, start: Int, end: Int) {
+  require line.is_quiet, 0 <= at <= start, is_intact_frame(line, start, end)
+  decreases start - at
+  claim any finding in findings(line, at) { covers(finding, start) }
+
+  prove verdict(line, start) is :delivered(_, _)
+  prove verdict(line, at) is not :unsettled
+
+  if next(line, at) <= start {
+    no_intact_frame_is_missed(line, next(line, at), start, end)
+  } else {
+    prove verdict(line, at) is :delivered(_, payload) and next(line, at) == at + 24 + payload.size
+    prove covers(findings(line, at)[0], start)
+  }
+}
+
+spec fn delivered_size(finding: Finding) -> Int {
+  if finding.verdict is :delivered(_, payload) { 24 + payload.size } else { 0 }
+}
+
+// Each byte that the search has got past was either passed over or in a delivered frame.
+pub proof fn every_byte_is_counted(line: Line, at: Int) {
+  decreases max(line.stream.size - at, 0)
+  claim passed_over(line, at) + findings(line, at).sum(finding => delivered_size(finding))
+    == stop(line, at) - at
+
+  if verdict(line, at) is not :unsettled {
+    prove if verdict(line, at) is :delivered(_, payload) {
+      next(line, at) == at + 24 + payload.size
+    }
+
+    every_byte_is_counted(line, next(line, at))
+  }
+}
+
+// However bytes are cut into pieces, the reports and the count are those of one search of them all.
+pub fn receive_in_pieces(edit receiving: Receiver, bytes: [u8], sizes: [Size]) -> List<Report> {
+  claim has_searched(old receiving, receiving, (old receiving).line(bytes, is_quiet: false), result)
+
+  spec line = receiving.line(bytes, is_quiet: false)
+  spec start = receiving.position()
+  var reports = List<Report>(), given = 0
+  for size in sizes {
+    // What's been reported and what's left make up the one search.
+    invariant 0 <= given <= bytes.size and receiving.line(bytes[given..], is_quiet: false) == line
+    invariant as_findings(reports) + findings(line, receiving.position()) == findings(line, start)
+    invariant stop(line, receiving.position()) == stop(line, start)
+    invariant receiving.passed_over + passed_over(line, receiving.position())
+      == (old receiving).passed_over + passed_over(line, start)
+
+    piece = bytes[given..].first_items(size)
+    prove bytes[given..] == piece + bytes[given + piece.size..]
+    proof search_resumes(receiving.line(piece, is_quiet: false), line, receiving.position())
+    reports.append(receiving.receive(piece))
+    given += piece.size
+  }
+
+  reports.append(receiving.receive(bytes[given..]))
+  reports
+}
+
+// The same holds if the line then goes quiet.
+pub fn receive_until_quiet(edit receiving: Receiver, bytes: [u8], sizes: [Size]) -> List<Report> {
+  spec line = (old receiving).line(bytes, is_quiet: true)
+  claim has_searched(old receiving, receiving, line, result)
+
+  proof search_resumes(receiving.line(bytes, is_quiet: false), line, receiving.position())
+  var reports = receive_in_pieces(edit receiving, bytes, sizes)
+  reports.append(receiving.quiet())
+  reports
+}
