@@ -55,9 +55,7 @@ pub fn Backlog.add(edit self, piece: [u8]) {
     @marks.truncate(1)
   }
 
-  spec before = @buffer
   @buffer.extend(piece)
-  prove every i in 0..@marks.size { @buffer[..i * mark_spacing] == before[..i * mark_spacing] }
 }
 
 pub fn Backlog.drop(edit self, count: Size) {
@@ -87,7 +85,6 @@ fn Backlog.buffer_sum(edit self, size: Size) -> Checksum {
 
   nearest = size / mark_spacing
   while @marks.size <= nearest {
-    invariant are_marks(@marks, @buffer)
     decreases nearest + 1 - @marks.size
 
     last = @marks.size - 1

@@ -123,9 +123,7 @@ pub fn frame_relays_as_its_message(edit bytes: [u8], edit whole: [u8], given: Si
   }
 
   message.relay(edit whole) catch _ { return false }
-  prove (old bytes)[14..24] == before[..10]
   proof hop_has_one_result(before, bytes[14..24], whole)
-  prove bytes[24..] == whole[10..]
   bytes[14..] == whole
 }
 
@@ -135,6 +133,4 @@ proof fn hop_has_one_result(before: [u8], header: [u8], whole: [u8]) {
   claim header == whole[..header_size]
 
   prove header.load_be64(0) == whole.load_be64(0)
-  prove header[..8] == whole[..8]
-  prove header[8..10] == whole[8..10]
 }

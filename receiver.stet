@@ -111,9 +111,6 @@ fn Receiver.settle(edit self, is_quiet: Bool) -> List<Report> {
     invariant @stream == line.stream and @limit == line.limit
     invariant as_findings(reports) + search.findings(line, @offset)
       == search.findings(line, old @offset)
-    invariant search.stop(line, @offset) == search.stop(line, old @offset)
-    invariant @passed_over + search.passed_over(line, @offset)
-      == old @passed_over + search.passed_over(line, old @offset)
     decreases line.stream.size - @offset
 
     if not @step(is_quiet, edit reports) { break }

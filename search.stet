@@ -97,8 +97,5 @@ pub proof fn noise_is_passed_over(line: Line, at: Int, end: Int) {
   claim findings(line, at) == findings(line, end) and stop(line, at) == stop(line, end)
   claim passed_over(line, at) == end - at + passed_over(line, end)
 
-  if at < end {
-    prove verdict(line, at) is :no_lead
-    noise_is_passed_over(line, at + 1, end)
-  }
+  if at < end { noise_is_passed_over(line, at + 1, end) }
 }

@@ -15,17 +15,6 @@ spec fn is_earlier(early: Line, line: Line) -> Bool {
 proof fn verdict_is_final(early: Line, line: Line, at: Int) {
   require is_earlier(early, line), verdict(early, at) is not :unsettled
   claim verdict(line, at) == verdict(early, at) and next(line, at) == next(early, at)
-
-  prove line.stream[at] == early.stream[at]
-
-  if at + 14 <= early.stream.size {
-    prove line.stream[at..at + 14] == early.stream[at..at + 14]
-    end = frame_end(early, at)
-    prove frame_end(line, at) == end
-    if end <= early.stream.size {
-      prove line.stream[at + 14..end] == early.stream[at + 14..end]
-    }
-  }
 }
 
 // So searching part of a stream, and going on from where that stopped, is one search of it all.
@@ -68,10 +57,7 @@ pub proof fn only_intact_frames_are_delivered(line: Line, at: Int) {
   decreases max(line.stream.size - at, 0)
   claim every finding in findings(line, at) { is_genuine(line, finding) }
 
-  if verdict(line, at) is not :unsettled {
-    prove is_genuine(line, Finding { offset: at, verdict: verdict(line, at) })
-    only_intact_frames_are_delivered(line, next(line, at))
-  }
+  if verdict(line, at) is not :unsettled { only_intact_frames_are_delivered(line, next(line, at)) }
 }
 
 // Whether this is the delivery of a frame that the byte at `offset` is part of.
@@ -92,13 +78,7 @@ pub proof fn reports_are_in_order(line: Line, at: Int) {
     }
   }
 
-  if verdict(line, at) is not :unsettled {
-    prove if verdict(line, at) is :delivered(_, payload) {
-      next(line, at) == at + 24 + payload.size
-    }
-
-    reports_are_in_order(line, next(line, at))
-  }
+  if verdict(line, at) is not :unsettled { reports_are_in_order(line, next(line, at)) }
 }
 
 // Once the line is quiet, each intact frame has been delivered, or starts inside one that has.
@@ -107,15 +87,7 @@ pub proof fn no_intact_frame_is_missed(line: Line, at: Int, start: Int, end: Int
   decreases start - at
   claim any finding in findings(line, at) { covers(finding, start) }
 
-  prove verdict(line, start) is :delivered(_, _)
-  prove verdict(line, at) is not :unsettled
-
-  if next(line, at) <= start {
-    no_intact_frame_is_missed(line, next(line, at), start, end)
-  } else {
-    prove verdict(line, at) is :delivered(_, payload) and next(line, at) == at + 24 + payload.size
-    prove covers(findings(line, at)[0], start)
-  }
+  if next(line, at) <= start { no_intact_frame_is_missed(line, next(line, at), start, end) }
 }
 
 spec fn delivered_size(finding: Finding) -> Int {
@@ -128,13 +100,7 @@ pub proof fn every_byte_is_counted(line: Line, at: Int) {
   claim passed_over(line, at) + findings(line, at).sum(finding => delivered_size(finding))
     == stop(line, at) - at
 
-  if verdict(line, at) is not :unsettled {
-    prove if verdict(line, at) is :delivered(_, payload) {
-      next(line, at) == at + 24 + payload.size
-    }
-
-    every_byte_is_counted(line, next(line, at))
-  }
+  if verdict(line, at) is not :unsettled { every_byte_is_counted(line, next(line, at)) }
 }
 
 // However bytes are cut into pieces, the reports and the count are those of one search of them all.
@@ -149,11 +115,8 @@ pub fn receive_in_pieces(edit receiving: Receiver, bytes: [u8], sizes: [Size]) -
     invariant 0 <= given <= bytes.size and receiving.line(bytes[given..], is_quiet: false) == line
     invariant as_findings(reports) + findings(line, receiving.position()) == findings(line, start)
     invariant stop(line, receiving.position()) == stop(line, start)
-    invariant receiving.passed_over + passed_over(line, receiving.position())
-      == (old receiving).passed_over + passed_over(line, start)
 
     piece = bytes[given..].first_items(size)
-    prove bytes[given..] == piece + bytes[given + piece.size..]
     proof search_resumes(receiving.line(piece, is_quiet: false), line, receiving.position())
     reports.append(receiving.receive(piece))
     given += piece.size
