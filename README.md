@@ -23,7 +23,61 @@ A message is 8 bytes of checksum, 2 bytes of hop count and then the payload, wit
 | `relay(edit bytes)` | Raises the hop count and patches the checksum. It fails with `:too_short`, or with `:too_many_hops` after 65,535. It doesn't look for damage. |
 | `open(bytes)` | Returns the hop count and the payload, or fails with `:too_short` or `:damaged`. |
 
-`stet run demo/main.stet` sends three messages through 48 relays, and damages two on the way.
+## Frames
+On a line where bytes arrive in pieces, and may be changed, lost or added, a frame says where a message starts and ends.
+```stet
+import mine/relaysum/frame
+import mine/relaysum/message
+import mine/relaysum/receiver { Receiver }
+
+fn main() {
+  var bytes = frame.wrap(message.seal("belt 4: 310 t/h"))
+  _ = frame.relay(edit bytes[..frame.head_size])  // A relay needs only the first 24 bytes.
+
+  var line = Receiver.new(limit: 1000)
+  var reports = line.receive(bytes[..30])  // The rest of this copy is lost.
+  reports.append(line.receive(bytes))
+  reports.append(line.quiet())
+
+  // The first copy is damaged, and the second is delivered at 30.
+  for report in reports {
+    match report.outcome {
+      :delivered(_hops, payload) => Console.print("{report.offset}: {payload.utf8_lossy()}")
+      :too_large | :damaged | :cut_short => Console.print("{report.offset}: not delivered")
+    }
+  }
+}
+```
+A frame is a lead of 14 bytes and then the message. The lead is C3 5A, the message's size in 4 bytes, and the checksum of those six in 8. It's good if it's exactly that, for a size from 10 to 4,294,967,291. This is the frame of "hi":
+
+    c3 5a  00 00 00 0c  00 00 06 66 00 00 01 2a  00 00 01 3d 00 00 00 d2  00 00  68 69
+           size         the lead's checksum      the message's checksum   hops   payload
+
+| Call | What it does |
+|-|-|
+| `frame.wrap(bytes)` | Returns a message's frame, without checking the message. It fails with `:too_short` or `:too_large`. |
+| `frame.relay(edit bytes)` | Relays a frame by its first 24 bytes, and returns the payload's size, which is how many bytes follow them. It fails with `:too_short`, `:bad_lead` or `:too_many_hops`, in that order, and then changes nothing. |
+| `Receiver.new(limit)` | Returns a receiver that accepts messages of up to `limit` bytes, counting their 10-byte header. |
+| `line.receive(piece)` | Takes the stream's next bytes, and returns the reports that they settle. |
+| `line.quiet()` | Says that the line has gone quiet. It finishes the search, returns the remaining reports and keeps no bytes. Offsets go on counting. |
+| `line.passed_over` | How many bytes have been passed over. When the line is quiet, that's every byte that wasn't in a delivered frame. |
+
+A receiver passes over bytes until a good lead starts. Each report has that `offset` in the stream, counted from 0, and an `outcome`. They come in order of offset, each as soon as it and all earlier ones are settled.
+
+| Outcome | When |
+|-|-|
+| `:too_large` | The lead's size is over the limit. This doesn't wait for the message. |
+| `:delivered(hops, payload)` | The message passes its check. |
+| `:damaged` | The message fails its check. |
+| `:cut_short` | The line went quiet before the message was whole. |
+
+After a delivered frame, the search goes on from its end. After any other, it goes on from that frame's second byte, since bytes may have been lost. So:
+- **A frame that's carried inside an undelivered one is found like any other,** and is delivered if it's intact. Inside a delivered one, it's only payload.
+- A frame that lost bytes holds back later reports until enough bytes have come to fill it, or you call `quiet`.
+- If a frame loses its last bytes, and they're just what the next frame starts with, such as a C3, it's still delivered. The next one then starts inside it, and is passed over with no report.
+
+## The demo
+`stet run demo/main.stet` sends three messages through 48 relays, and damages two on the way. Then it sends three frames over a line that loses bytes from two, and recovers the one between them.
 
 ## A layout of your own
 ```stet
@@ -61,6 +115,15 @@ A hop takes 2 to 3 ns, whether the payload is 16 bytes or a gigabyte. With sever
 
     stet build bench/load.stet -o tmp/load && tmp/load
 
+These are from one run of test/noisy_line.sh, where a receiver with a limit of ten megabytes is given pieces of 64 KiB.
+
+| Stream | Time |
+|-|-|
+| A gigabyte of the smallest frames | 1.6 s |
+| A gigabyte of frames of a kilobyte or of ten megabytes, or of random noise | 0.2 to 0.4 s |
+| One frame of ten megabytes, given a byte at a time | 0.2 s |
+| Seven million leads in a row, each for ten megabytes that never came | 0.5 s |
+
 ## What's proved
 plain.stet defines the checksum, and reduces after every byte. The proofs are about the tuned code that you call, for every input. proved.stet states the main rules in a caller's terms.
 
@@ -87,6 +150,20 @@ plain.stet defines the checksum, and reduces after every byte. The proofs are ab
 - Either makes an intact message fail, even if it's in the hop count or in the checksum itself.
 - Any damage to two bytes, wherever they are, makes an intact message of up to 4,294,967,291 bytes fail. Damage to three or more can go unnoticed, as with any Fletcher checksum: `020` can become `101`, and `19` and `28` can change places.
 
+**Frames**
+- `frame.wrap` accepts exactly the sizes above, and returns a good lead for that size and then the message.
+- `frame.relay`, given a frame's first 24 bytes or more, leaves the same message as `message.relay` does. So a failing one still fails.
+- It returns the payload's size, and changes only the message's header. It refuses exactly as listed above, and then changes nothing.
+- Both always finish and never panic, and `frame.relay` never allocates.
+
+**Receiving.** search.stet defines the search over a whole stream, and search_laws.stet has its laws.
+- `receive` and `quiet` give exactly that search's reports and its count of bytes passed over, however the stream is cut into pieces.
+- Whatever is delivered is the hop count and payload of an intact frame at that offset, within the limit.
+- By the time the line is quiet, every intact frame within the limit has been delivered, unless it starts inside a delivered frame or the line went quiet in the middle of it. Offsets rise, so none is delivered twice.
+- Each byte that the search has got past is counted as passed over or is in a delivered frame, and a quiet line leaves no others.
+- Between calls, fewer than `limit + 14` bytes are waiting. The buffer holds at most twice that and the latest piece, and is empty after `quiet`.
+- Both calls always finish. Neither panics, unless a stream reaches 2^63 bytes, which an offset can't count. That takes 290 years at a gigabyte a second.
+
 The proofs trust Stet's compiler, its standard library, and that a parallel loop gives a plain loop's result. They don't cover running out of memory. That a call never allocates isn't checked for a JavaScript build.
 
 ## What's only tested, or checked at run time
@@ -94,3 +171,6 @@ The proofs trust Stet's compiler, its standard library, and that a parallel loop
 - That plain.stet and the message's layout are as described above is tested on known answers.
 - The machine code is only tested. test/full_size.sh compares it with plain.stet on every size up to 18 KiB and on a gigabyte each of 255s and of varied bytes, with and without AVX-512. It runs only the vector code that your processor picks.
 - That a patch's cost doesn't depend on the payload's size is only measured, since the proofs say which way a call takes and not how long that is. The script fails if hops or patches take 1.5 times as long in a gigabyte as in a small message, or if patches do in a message of 2^56 bytes. It also allows 20 s for summing a gigabyte, and for a hundred million patches or hops.
+- That search.stet is the search described above is tested, through the receiver, on known answers and against a separate model on generated streams.
+- A receiver's time is only measured. test/noisy_line.sh allows 20 s for each of the streams above. Its real memory, which includes spare capacity and the reports, was measured by hand.
+- The largest frame takes about 13 GB of memory to try, so no script runs it. `stet build bench/line.stet -o tmp/line && tmp/line largest` does.
