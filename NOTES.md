@@ -6,16 +6,19 @@ None.
 ## Rules that must always hold
 1. Putting off the reduction never changes a checksum, however long the message is and even if every byte is 255.
 2. Patching an intact message gives exactly the checksum that summing it afresh would.
-3. A message that was failing its check still fails after a relay patches it, wherever the damage is.
-4. A relay raises the hop count by one and leaves the payload alone. If it refuses a message, it changes nothing.
+3. A message that was failing its check still fails after a relay patches or tags it, wherever the damage is.
+4. A relay raises the hop count by one and leaves the payload's bytes alone, though a tagging relay adds its tag after them. If it refuses a message, it changes nothing and adds no tag.
 5. Position matters: one changed byte is noticed. In a message of up to 4,294,967,291 bytes, so are any two, even if they only changed places.
-6. A patch costs the same however large the payload is.
+6. A patch costs the same however large the payload is. So does bringing the checksum up to date for a tag.
 7. Relaying a frame by its first 24 bytes leaves the same message as relaying that message whole, so a failing one still fails. It touches nothing past those 24, never allocates, and changes nothing if it refuses.
 8. How a stream is cut into pieces never changes a receiver's reports, and no stream makes it panic or hang.
 9. Only intact frames are delivered. Every intact frame within the limit is delivered exactly once by the time the line is quiet, unless it starts inside a delivered frame or the line went quiet in the middle of it.
 10. A receiver's memory depends on its limit and the largest piece, never on the stream's length.
+11. A sealed payload that passes through any mix of up to 65,535 plain and tagging relays opens as that payload and then every tag in order, with every hop counted.
 
 ## Other rules
 - Until the line is quiet, the count of bytes passed over stops where the search is waiting: at a frame that isn't whole yet, or at a C3 with fewer than 13 bytes after it.
 - A lead that's incomplete when the line goes quiet isn't a good lead. Its bytes are passed over with no report.
 - A receiver's limit may be any size. Below 10, every frame is too large.
+- A damaged message gets its tag like any other, even if its stored checksum is one that no message could have.
+- Tags may make a message too large for a frame. It's framing that refuses it then, and not the relay.
