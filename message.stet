@@ -5,6 +5,7 @@
 //   the rest        the payload, of any size
 //
 // All that a relay changes is at the front, so it touches ten bytes however long the message is.
+// A tagging relay also adds its tag at the end.
 
 pub module
 
@@ -152,6 +153,24 @@ pub inline fn relay(edit bytes: [u8]) fails RelayError {
   spec before = bytes
   relay_header(edit bytes, bytes.size)
   proof hop_is_intact_only_if_it_was(before, bytes)
+}
+
+// Does what `relay` does, and puts `tag` at the end of the payload. It sums only the tag, carrying
+// on from the stored checksum, so a damaged message still fails.
+pub fn relay_with_tag(edit bytes: List<u8>, tag: [u8]) fails RelayError {
+  relay(edit bytes)
+  add_tag(edit bytes, tag)
+}
+
+fn add_tag(edit bytes: List<u8>, tag: [u8]) {
+  proved require bytes.size >= header_size
+
+  // A stored number that no message could have is left as it is, and so goes on failing.
+  if Checksum.from_bits(bytes.load_be64(0)) is some(stored) {
+    bytes.store_be64(0, stored.extended(tag).bits())
+  }
+
+  bytes.extend(tag)
 }
 
 // Relays a message of `size` bytes, of which `bytes` may be just the start.

@@ -1,3 +1,5 @@
+import codec
+import ./plain
 import ./relaysum { modulus }
 
 test "a message is its checksum, its hop count and its payload" {
@@ -73,4 +75,110 @@ test "the short way through a relay agrees with patching, at each of its limits"
   relay(edit bytes)
   relay_by_patching(edit patched, patched.size)
   expect bytes == patched
+}
+
+test "a tag goes at the end of the payload" {
+  var bytes = seal("hi")
+  relay_with_tag(edit bytes, [7])
+  expect codec.hex(bytes) == "0000021a000000da0001686907"
+  expect open(bytes) == Contents { hops: 1, payload: ['h', 'i', 7] }
+}
+
+test "tagging and plain relays can be mixed" {
+  var bytes = seal("belt 4")
+  relay_with_tag(edit bytes, ";r1")
+  relay(edit bytes)
+  relay_with_tag(edit bytes, ";r3")
+  expect codec.hex(bytes[..10]) == "00001a04000003bd0003"
+  expect open(bytes) == Contents { hops: 3, payload: "belt 4;r1;r3" }
+}
+
+test "an empty tag only counts a hop" {
+  var bytes = seal("hi")
+  relay_with_tag(edit bytes, "")
+  expect codec.hex(bytes) == "00000140000000d300016869"
+}
+
+test "a tag of zeros counts in the checksum" {
+  var bytes = seal("")
+  relay_with_tag(edit bytes, [0, 0])
+  expect codec.hex(bytes) == "000000070000000200010000"
+}
+
+test "a tag can be added as the hop count carries" {
+  var bytes = seal("hi")
+  for _ in 0..255 { relay(edit bytes) }
+  relay_with_tag(edit bytes, [0xff])
+  expect codec.hex(bytes) == "00000313000001d201006869ff"
+}
+
+test "the last hop can add a tag, and a refused one adds none" {
+  var bytes = seal("hi")
+  for _ in 0..65_534 { relay(edit bytes) }
+  relay_with_tag(edit bytes, [7])
+  expect codec.hex(bytes) == "00000b0d000002d7ffff686907"
+  expect relay_with_tag(edit bytes, [8]) fails :too_many_hops
+  expect codec.hex(bytes) == "00000b0d000002d7ffff686907"
+}
+
+test "a message without a whole header gets no tag, even one that would fill the header" {
+  before = copy seal("")[..each(0..header_size)]
+  var bytes = copy before
+  expect relay_with_tag(edit bytes, [8]) fails :too_short
+  expect bytes == before
+}
+
+// A relay with no tag is a plain one.
+test "any route leaves what sealing the tags with the payload would" (
+  payload: List<u8>,
+  route: List<List<u8>?>,
+) {
+  var bytes = seal(payload), whole = copy payload
+  for stop in route {
+    if stop is some(tag) {
+      relay_with_tag(edit bytes, tag)
+      whole.extend(tag)
+    } else {
+      relay(edit bytes)
+    }
+  }
+
+  var expected = seal(whole)
+  for _ in route { relay(edit expected) }
+  expect bytes == expected
+  expect open(bytes) == Contents { hops: u16(route.size), payload: whole }
+}
+
+test "a long tag of 255s has the plain sums" {
+  tag = List.filled(each(65, 5000, 70_000), u8(255))
+  var bytes = seal("hi")
+  relay_with_tag(edit bytes, tag)
+  covered = concat([[0, 1], "hi", tag])
+  expect bytes == concat([plain.sum(covered).bits().be_bytes(), covered])
+}
+
+test "an empty tag does what a plain relay does, to any bytes" (given: List<u8>) {
+  var tagged = copy given, relayed = copy given
+  relay_with_tag(edit tagged, "") catch _ {}
+  relay(edit relayed) catch _ {}
+  expect tagged == relayed
+}
+
+test "a flipped bit anywhere still fails after each tag" {
+  var bytes = seal("belt 4")
+  bytes[each(0..header_size + 6)] ^= u8(1) << each(0..8)
+  for number in 0..40 {
+    relay_with_tag(edit bytes, [u8(number)])
+    expect open(bytes) fails :damaged
+  }
+}
+
+test "a stored sum that's too large by just the modulus isn't mended by a tag" {
+  var bytes = seal("")
+  at = each(0, 4)
+  bytes.store_be32(at, bytes.load_be32(at) + modulus)
+  stored = copy bytes[..checksum_size]
+  relay_with_tag(edit bytes, [7])
+  expect bytes == stored + [0, 1, 7]
+  expect open(bytes) fails :damaged
 }

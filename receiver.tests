@@ -52,6 +52,20 @@ test "a frame over the limit is reported as soon as its lead has come" {
   }
 }
 
+test "a message's tags count towards the limit" {
+  var bytes = message.seal("belt 4: 310 t/h")
+  numbers = List.filled_by(48, i => u8(i + 1))
+  for number in numbers { message.relay_with_tag(edit bytes, [number]) }
+  expect bytes.size == 73
+  expect bytes[..10] == [0, 0x01, 0x3f, 0x50, 0, 0, 0x08, 0xdd, 0, 0x30]
+
+  stream = frame.wrap(bytes)
+  payload = concat(["belt 4: 310 t/h", numbers])
+  var roomy = Receiver.new(73), tight = Receiver.new(72)
+  expect roomy.receive(stream) == [delivered(0, payload, hops: 48)]
+  expect tight.receive(stream) == [undelivered(0, :too_large)]
+}
+
 test "a quiet line cuts a frame short, and offsets go on counting" {
   stream = concat([framed(List.filled(100, u8(0)))[..30], framed("hi")])
   for pieces in cuttings(stream) {
