@@ -94,6 +94,27 @@ fn relay_many_times(payload_size: Size) {
   check(message.open(bytes).hops == hops_per_trip, "every hop is counted")
 }
 
+// The tag is longer than a run, and its bytes are the largest.
+fn add_long_tag() {
+  tag = List.filled(gigabyte, u8(255))
+  var bytes = message.seal("hi")
+  timed("adding a tag of a gigabyte", () => message.relay_with_tag(edit bytes, tag))
+  check(message.open(bytes).payload[2..] == tag, "a tag of a gigabyte arrives")
+}
+
+// This would take hours if each relay summed or copied the message.
+fn tag_on_every_hop() {
+  tag_size = 1000
+  whole = varied_bytes(gigabyte + message.max_hops * tag_size)
+  var bytes = message.seal(whole[..gigabyte])
+  timed("65,535 tags of a kilobyte on a gigabyte", () => {
+    for tag in whole[gigabyte..].chunks(tag_size) { message.relay_with_tag(edit bytes, tag) }
+  })
+
+  contents = message.open(bytes)
+  check(contents.hops == message.max_hops and contents.payload == whole, "every tag arrives")
+}
+
 // Times the two sizes by turns, and compares each one's best, so that a busy machine can't fail it.
 fn compare_sizes<E>(job: Str, small: Size, large: Size, work: fn(Size) fails E) fails E {
   var best = [time_limit, time_limit]
@@ -116,6 +137,18 @@ fn hops_cost_the_same() {
   compare_sizes("50,000 hops", 32, gigabyte, size => {
     bytes[..message.header_size].copy_from(header)
     for _ in 0..50_000 { message.relay(edit bytes[..size]) }
+  })
+}
+
+// Each message keeps its spare room from one turn to the next, so this leaves out growing the list.
+fn tags_cost_the_same() {
+  var small = List.filled(32, u8(0)), large = List.filled(gigabyte, u8(0))
+  header = message.seal("")
+  compare_sizes("50,000 tags", 32, gigabyte, size => {
+    edit bytes = if size == gigabyte { large } else { small }
+    bytes.truncate(size)
+    bytes[..message.header_size].copy_from(header)
+    for _ in 0..50_000 { message.relay_with_tag(edit bytes, ";r1") }
   })
 }
 
@@ -146,6 +179,9 @@ fn main() {
   sum_and_patch_varied_bytes()
   relay_many_times(16)
   relay_many_times(gigabyte)
+  add_long_tag()
+  tag_on_every_hop()
   hops_cost_the_same()
+  tags_cost_the_same()
   patches_cost_the_same()
 }
