@@ -43,6 +43,15 @@ pub proof fn raising_is_right_only_if_it_was(stored: Checksum, bytes: [u8], at: 
   weighted_with_item(bytes, at, bytes[at] + 1)
 }
 
+// The same law, for bytes that are added at the end.
+pub proof fn extension_is_right_only_if_it_was(stored: Checksum, bytes: [u8], cut: Size) {
+  require cut <= bytes.size
+  claim (plain.extended(stored, bytes[cut..]) == plain.sum(bytes))
+    == (stored == plain.sum(bytes[..cut]))
+
+  plain.weighted_join(bytes[..cut], bytes[cut..])
+}
+
 // Damage to one byte always shows, in a message of any size.
 pub proof fn changed_byte_is_noticed(bytes: [u8], at: Size, wrong: u8) {
   require at < bytes.size, wrong != bytes[at]

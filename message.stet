@@ -158,19 +158,41 @@ pub inline fn relay(edit bytes: [u8]) fails RelayError {
 // Does what `relay` does, and puts `tag` at the end of the payload. It sums only the tag, carrying
 // on from the stored checksum, so a damaged message still fails.
 pub fn relay_with_tag(edit bytes: List<u8>, tag: [u8]) fails RelayError {
+  claim is_intact(bytes) == is_intact(old bytes)
+  claim succeeds
+    == ((old bytes).size >= header_size and (old bytes).load_be16(checksum_size) < max_hops)
+  claim (fails :too_short) == ((old bytes).size < header_size)
+  claim if succeeds {
+    bytes.size == (old bytes).size + tag.size
+      and bytes.load_be16(checksum_size) == (old bytes).load_be16(checksum_size) + 1
+      and bytes[header_size..] == (old bytes)[header_size..] + tag
+  } else {
+    bytes == old bytes
+  }
+
+  claim if succeeds and tag.is_empty() { is_hop(old bytes, bytes, bytes.size) }
+  claim terminates
+  claim never panics
+
   relay(edit bytes)
   add_tag(edit bytes, tag)
 }
 
 fn add_tag(edit bytes: List<u8>, tag: [u8]) {
   proved require bytes.size >= header_size
-
-  // A stored number that no message could have is left as it is, and so goes on failing.
-  if Checksum.from_bits(bytes.load_be64(0)) is some(stored) {
-    bytes.store_be64(0, stored.extended(tag).bits())
-  }
+  claim bytes.size == (old bytes).size + tag.size
+  claim bytes[checksum_size..] == (old bytes)[checksum_size..] + tag
+  claim is_intact(bytes) == is_intact(old bytes)
+  claim if tag.is_empty() { bytes == old bytes }
 
   bytes.extend(tag)
+
+  // A stored number that no message could have is left as it is, and so goes on failing.
+  stored = Checksum.from_bits(bytes.load_be64(0)) else return
+  bytes.store_be64(0, stored.extended(tag).bits())
+
+  spec covered = bytes[checksum_size..]
+  proof laws.extension_is_right_only_if_it_was(stored, covered, covered.size - tag.size)
 }
 
 // Relays a message of `size` bytes, of which `bytes` may be just the start.

@@ -62,6 +62,57 @@ pub fn is_refused_after(edit bytes: [u8], relay_count: Size) -> Bool {
   false
 }
 
+// Any mix of plain and tagging relays delivers the payload and then every tag, in order. The
+// route has each relay's tag, or none for a plain relay.
+pub fn arrives_with_every_tag(payload: [u8], route: [List<u8>?]) -> Bool {
+  require route.size <= 65_535
+  claim succeeds and result
+
+  var bytes = message.seal(payload), expected = copy payload
+  for hops, stop in route {
+    invariant is_intact(bytes)
+      and bytes.load_be16(checksum_size) == hops
+      and bytes[header_size..] == expected
+
+    if stop is some(tag) {
+      message.relay_with_tag(edit bytes, tag)
+      expected.extend(tag)
+    } else {
+      message.relay(edit bytes)
+    }
+  }
+
+  contents = message.open(bytes)
+  contents.hops == route.size and contents.payload == expected
+}
+
+// Tagging leaves the very bytes that sealing the tag with the payload, and relaying that, would.
+pub fn tags_as_if_sealed_together(payload: [u8], tag: [u8]) -> Bool {
+  claim succeeds and result
+
+  var tagged = message.seal(payload), together = message.seal(payload + tag)
+  message.relay_with_tag(edit tagged, tag)
+  message.relay(edit together)
+  prove tagged[checksum_size..] == together[checksum_size..]
+  prove tagged.load_be64(0) == together.load_be64(0)
+  tagged == together
+}
+
+// With an empty tag, a tagging relay leaves what a plain one does, even in a damaged message.
+pub fn empty_tag_relays_plainly(bytes: [u8]) -> Bool {
+  claim result
+
+  var tagged = copy bytes, relayed = copy bytes
+  message.relay_with_tag(edit tagged, []) catch _ {
+    message.relay(edit relayed) catch _ { return tagged == relayed }
+    return false
+  }
+
+  message.relay(edit relayed) catch _ { return false }
+  proof hop_has_one_result(bytes, tagged[..header_size], relayed)
+  tagged == relayed
+}
+
 // One changed byte makes a message fail, even in its hop count or in the checksum itself.
 pub proof fn changed_byte_fails(bytes: [u8], at: Size, wrong: u8) {
   require is_intact(bytes), at < bytes.size, wrong != bytes[at]
