@@ -1,7 +1,7 @@
 # Notes
 
 ## Open questions
-None.
+- Must rule 5 also cover one byte damaged before a tagging relay and another after it? It doesn't: if the checksum's last byte changes before, and the tag's first byte changes by the same amount after, the message passes. Only rereading the payload at each tagging relay could stop that, and SPEC.md and rule 6 rule that out.
 
 ## Rules that must always hold
 1. Putting off the reduction never changes a checksum, however long the message is and even if every byte is 255.

@@ -149,6 +149,7 @@ plain.stet defines the checksum, and reduces after every byte. The proofs are ab
 - Changing one byte changes the checksum. So does swapping two different bytes that are less than 4,294,967,291 apart. A swap at exactly that distance, or a multiple of it, isn't noticed.
 - Either makes an intact message fail, even if it's in the hop count or in the checksum itself.
 - Any damage to two bytes, wherever they are, makes an intact message of up to 4,294,967,291 bytes fail. Damage to three or more can go unnoticed, as with any Fletcher checksum: `020` can become `101`, and `19` and `28` can change places.
+- That's for two bytes that are damaged with no tag added in between. If the checksum's last byte changes before a tagging relay, and that tag's first byte later changes by the same amount, it isn't noticed.
 
 **Frames**
 - `frame.wrap` accepts exactly the sizes above, and returns a good lead for that size and then the message.

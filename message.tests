@@ -182,3 +182,15 @@ test "a stored sum that's too large by just the modulus isn't mended by a tag" {
   expect bytes == stored + [0, 1, 7]
   expect open(bytes) fails :damaged
 }
+
+// README.md gives this limit. The relay can't tell that the stored sum is wrong without rereading
+// the payload, and it carries the error into the second sum just as it would the tag's first byte.
+test "damage to the stored checksum can be hidden by later damage to the tag" {
+  var bytes = seal("hi")
+  bytes[7] += 1
+  relay_with_tag(edit bytes, [6])
+  expect open(bytes) fails :damaged
+
+  bytes[12] += 1
+  expect open(bytes) == Contents { hops: 1, payload: ['h', 'i', 7] }
+}
