@@ -21,7 +21,28 @@ A message is 8 bytes of checksum, 2 bytes of hop count and then the payload, wit
 |-|-|
 | `seal(payload)` | Returns a message that has made no hops. |
 | `relay(edit bytes)` | Raises the hop count and patches the checksum. It fails with `:too_short`, or with `:too_many_hops` after 65,535. It doesn't look for damage. |
+| `relay_with_tag(edit bytes, tag)` | Does the same, and puts `tag` at the end of the payload. It fails as `relay` does, and then adds no tag. `bytes` has to be a `List<u8>`, since it grows. |
 | `open(bytes)` | Returns the hop count and the payload, or fails with `:too_short` or `:damaged`. |
+
+## Tags
+To record a message's route, a relay can add a tag, such as its own number.
+```stet
+import mine/relaysum/message
+
+fn main() {
+  var bytes = message.seal("belt 4")
+  message.relay_with_tag(edit bytes, ";r1")
+  message.relay(edit bytes)
+  message.relay_with_tag(edit bytes, ";r3")
+
+  // This prints "belt 4;r1;r3, after 3 hops".
+  contents = message.open(bytes)
+  Console.print("{contents.payload.utf8_lossy()}, after {contents.hops} hops")
+}
+```
+A tag is any bytes, of any size, and an empty one only counts the hop. Nothing marks where a tag starts, so give yours a fixed size or a separator.
+
+Only a whole message can be tagged, so tag it before you frame it. Its tags count towards a receiver's limit.
 
 ## Frames
 On a line where bytes arrive in pieces, and may be changed, lost or added, a frame says where a message starts and ends.
@@ -115,6 +136,8 @@ A hop takes 2 to 3 ns, whether the payload is 16 bytes or a gigabyte. With sever
 
     stet build bench/load.stet -o tmp/load && tmp/load
 
+A tagging relay sums only the tag. With a tag of three bytes it takes about 25 ns, whether the payload is 22 bytes or a gigabyte. It takes longer when the list has to grow, as a newly sealed one usually does: about 14 ms for a gigabyte. To do that ahead of time, call `bytes.reserve(n)`.
+
 These are from one run of test/noisy_line.sh, where a receiver with a limit of ten megabytes is given pieces of 64 KiB.
 
 | Stream | Time |
@@ -145,6 +168,12 @@ plain.stet defines the checksum, and reduces after every byte. The proofs are ab
 - Whatever the payload's size, a hop stays on `relay`'s short way unless the hop count's last byte carries, the first sum wraps or a stored sum is too large to be real.
 - `seal`, `relay` and `open` always finish and never panic, and `relay` and `open` never allocate.
 
+**Tagging**
+- After any mix of up to 65,535 plain and tagging relays, `open` returns the payload that was sealed and then every tag in order, with every hop counted.
+- Sealing a payload and tagging it leaves the same bytes as sealing the payload and the tag together, and relaying that.
+- A message passes its check after `relay_with_tag` exactly if it did before, whatever its bytes are. With an empty tag, it leaves the same bytes as `relay`.
+- It refuses just what `relay` does, with the same errors, and then changes nothing. It always finishes and never panics.
+
 **Noticing damage**
 - Changing one byte changes the checksum. So does swapping two different bytes that are less than 4,294,967,291 apart. A swap at exactly that distance, or a multiple of it, isn't noticed.
 - Either makes an intact message fail, even if it's in the hop count or in the checksum itself.
@@ -172,6 +201,7 @@ The proofs trust Stet's compiler, its standard library, and that a parallel loop
 - That plain.stet and the message's layout are as described above is tested on known answers.
 - The machine code is only tested. test/full_size.sh compares it with plain.stet on every size up to 18 KiB and on a gigabyte each of 255s and of varied bytes, with and without AVX-512. It runs only the vector code that your processor picks.
 - That a patch's cost doesn't depend on the payload's size is only measured, since the proofs say which way a call takes and not how long that is. The script fails if hops or patches take 1.5 times as long in a gigabyte as in a small message, or if patches do in a message of 2^56 bytes. It also allows 20 s for summing a gigabyte, and for a hundred million patches or hops.
+- The same goes for tagging. The script fails if tags take 1.5 times as long in a gigabyte as in a small message, when both lists have room. It allows 20 s for a tag of a gigabyte, and for 65,535 tags on a payload of a gigabyte.
 - That search.stet is the search described above is tested, through the receiver, on known answers and against a separate model on generated streams.
 - A receiver's time is only measured. test/noisy_line.sh allows 20 s for each of the streams above. Its real memory, which includes spare capacity and the reports, was measured by hand.
 - The largest frame takes about 13 GB of memory to try, so no script runs it. `stet build bench/line.stet -o tmp/line && tmp/line largest` does.
