@@ -158,14 +158,14 @@ plain.stet defines the checksum, and reduces after every byte. The proofs are ab
 **Patching**
 - `patched` turns a message's checksum into exactly the changed message's, for any field and any size of message. It turns a wrong checksum into a wrong one. Both hold only if you pass the field's real bytes and place, and the message's real size, which it can't check.
 - It always finishes, never allocates, and never panics if the field's sizes and place are valid.
-- A field of 1 to 16 bytes stays on the short way, whatever the message's size.
+- A field of 1 to 16 bytes always takes the fast path, whatever the message's size.
 
 **Messages**
 - `seal` makes a message that passes its check, and `open` accepts exactly those that do. After up to 65,535 relays, `open` returns the payload that was sealed and the number of hops.
 - A message passes its check after any number of relays exactly if it did before, whatever its bytes are.
 - `relay` raises the hop count by one and leaves the payload alone. It refuses only a message that's too short or has made 65,535 hops, and then changes nothing.
 - `open` and `relay` fail with `:too_short` exactly when there's no whole header. Any other refusal is `:damaged` from `open`, or `:too_many_hops` from `relay`.
-- Whatever the payload's size, a hop stays on `relay`'s short way unless the hop count's last byte carries, the first sum wraps or a stored sum is too large to be real.
+- Whatever the payload's size, `relay` takes its fast path unless the hop count's last byte carries, `low` wraps or a stored sum is too large to be real.
 - `seal`, `relay` and `open` always finish and never panic, and `relay` and `open` never allocate.
 
 **Tagging**
@@ -174,25 +174,30 @@ plain.stet defines the checksum, and reduces after every byte. The proofs are ab
 - A message passes its check after `relay_with_tag` exactly if it did before, whatever its bytes are. With an empty tag, it leaves the same bytes as `relay`.
 - It refuses just what `relay` does, with the same errors, and then changes nothing. It always finishes and never panics.
 
-**Noticing damage**
-- Changing one byte changes the checksum. So does swapping two different bytes that are less than 4,294,967,291 apart. A swap at exactly that distance, or a multiple of it, isn't noticed.
-- Either makes an intact message fail, even if it's in the hop count or in the checksum itself.
-- Any damage to two bytes, wherever they are, makes an intact message of up to 4,294,967,291 bytes fail. Damage to three or more can go unnoticed, as with any Fletcher checksum: `020` can become `101`, and `19` and `28` can change places.
-- That's for two bytes that are damaged with no tag added in between. If the checksum's last byte changes before a tagging relay, and that tag's first byte later changes by the same amount, it isn't noticed.
+**Noticing damage.** An intact message fails its check after any one of these, even in its hop count or in the checksum itself:
+- One byte is changed.
+- Two bytes are changed, in a message of up to 4,294,967,291 bytes.
+- Two different bytes change places, and they're less than 4,294,967,291 apart.
+
+The proofs are for bytes that are changed in place, with no relay between the two changes. Other damage can go unnoticed:
+- Three or more changed bytes, as with any Fletcher checksum. `020` can become `101`, and `19` and `28` can change places.
+- Lost or added bytes. `102` can lose its `1` and gain one at the end, to become `021`. In a stream one lost C3 can be enough, since the next frame's first byte fills the gap.
+- Two changes with a tag added in between. The checksum's last byte changes before a tagging relay, and that tag's first byte later changes by the same amount.
+- A swap of bytes that are exactly 4,294,967,291 apart, or a multiple of that.
 
 **Frames**
-- `frame.wrap` accepts exactly the sizes above, and returns a good lead for that size and then the message.
+- `frame.wrap` accepts exactly the messages of 10 to 4,294,967,291 bytes, and returns a good lead for that size and then the message.
 - `frame.relay`, given a frame's first 24 bytes or more, leaves the same message as `message.relay` does. So a failing one still fails.
-- It returns the payload's size, and changes only the message's header. It refuses exactly as listed above, and then changes nothing.
+- It returns the payload's size, and changes only the message's header. It refuses only too few bytes, a bad lead or too many hops, in that order, and then changes nothing.
 - Both always finish and never panic, and `frame.relay` never allocates.
 
-**Receiving.** search.stet defines the search over a whole stream, and search_laws.stet has its laws.
+**Receiving.** search.stet defines the search over a whole stream, and search_laws.stet has its laws. Here a frame is intact if its lead is good and its message passes its check, so it may have damage that went unnoticed.
 - `receive` and `quiet` give exactly that search's reports and its count of bytes passed over, however the stream is cut into pieces.
 - Whatever is delivered is the hop count and payload of an intact frame at that offset, within the limit.
 - By the time the line is quiet, every intact frame within the limit has been delivered, unless it starts inside a delivered frame or the line went quiet in the middle of it. Offsets rise, so none is delivered twice.
-- Each byte that the search has got past is counted as passed over or is in a delivered frame, and a quiet line leaves no others.
+- Once the line is quiet, every byte has either been in a delivered frame or been counted in `passed_over`.
 - Between calls, fewer than `limit + 14` bytes are waiting. The buffer holds at most twice that and the latest piece, and is empty after `quiet`.
-- Both calls always finish. Neither panics, unless a stream reaches 2^63 bytes, which an offset can't count. That takes 290 years at a gigabyte a second.
+- Both calls always finish, and `quiet` never panics. `receive` can only panic at its check that the stream isn't too long for an offset to count. That check is set at 2^63 bytes, or 290 years at a gigabyte a second, but no proof covers that number.
 
 The proofs trust Stet's compiler, its standard library, and that a parallel loop gives a plain loop's result. They don't cover running out of memory. That a call never allocates isn't checked for a JavaScript build.
 
