@@ -15,6 +15,7 @@
 9. Only intact frames are delivered. Every intact frame within the limit is delivered exactly once by the time the line is quiet, unless it starts inside a delivered frame or the line went quiet in the middle of it.
 10. A receiver's memory depends on its limit and the largest piece, never on the stream's length.
 11. A sealed payload that passes through any mix of up to 65,535 plain and tagging relays opens as that payload and then every tag in order, with every hop counted.
+12. A program that imports the package can rely, in its own claims, on what README.md calls proved about relaying and tagging.
 
 ## Other rules
 - Until the line is quiet, the count of bytes passed over stops where the search is waiting: at a frame that isn't whole yet, or at a C3 with fewer than 13 bytes after it.

@@ -150,6 +150,8 @@ These are from one run of test/noisy_line.sh, where a receiver with a limit of t
 ## What's proved
 plain.stet defines the checksum, and reduces after every byte. The proofs are about the tuned code that you call, for every input. proved.stet states the main rules in a caller's terms.
 
+Your own claims can rely on the rules for relaying and tagging, and your release then proves them again. test/importer/ shows how to state them, and test/importer.sh releases it as a separate project.
+
 **Summing**
 - `sum` and `extended` give exactly plain.stet's sums, on one thread or on the cores, whole or in pieces.
 - They always finish and never panic, so no sum overflows before it's reduced. `extended` never allocates.

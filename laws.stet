@@ -2,6 +2,9 @@
 //
 // The laws sum with plain.stet, which is the checksum's definition. proved.stet states them again
 // for the functions that a caller uses.
+//
+// A law that sums bytes requires that a real list could hold them. The prover infers that here, but
+// not when it proves the law again for an importer, whose release would then fail.
 
 import ./plain { weighted }
 import ./plain_patch { is_corrected }
@@ -17,7 +20,7 @@ pub proof fn correction_is_right_only_if_it_was(
   at: Size,
   end: Size,
 ) {
-  require at <= end <= before.size == after.size
+  require at <= end <= before.size == after.size, before.size <= Size.max_items()
   require before[..at] == after[..at], before[end..] == after[end..]
   require is_corrected(stored, corrected, before[at..end], after[at..end], before.size - end)
   claim (corrected == plain.sum(after)) == (stored == plain.sum(before))
@@ -36,7 +39,7 @@ pub spec fn raised(checksum: Checksum, distance: Size) -> Checksum {
 
 // The same law, for the patch that a relay makes on most hops.
 pub proof fn raising_is_right_only_if_it_was(stored: Checksum, bytes: [u8], at: Size) {
-  require at < bytes.size, bytes[at] < 255
+  require at < bytes.size <= Size.max_items(), bytes[at] < 255
   claim (raised(stored, bytes.size - at) == plain.sum(bytes.with_item_at(at, bytes[at] + 1)))
     == (stored == plain.sum(bytes))
 
@@ -45,7 +48,7 @@ pub proof fn raising_is_right_only_if_it_was(stored: Checksum, bytes: [u8], at: 
 
 // The same law, for bytes that are added at the end.
 pub proof fn extension_is_right_only_if_it_was(stored: Checksum, bytes: [u8], cut: Size) {
-  require cut <= bytes.size
+  require cut <= bytes.size <= Size.max_items()
   claim (plain.extended(stored, bytes[cut..]) == plain.sum(bytes))
     == (stored == plain.sum(bytes[..cut]))
 
@@ -54,14 +57,15 @@ pub proof fn extension_is_right_only_if_it_was(stored: Checksum, bytes: [u8], cu
 
 // Damage to one byte always shows, in a message of any size.
 pub proof fn changed_byte_is_noticed(bytes: [u8], at: Size, wrong: u8) {
-  require at < bytes.size, wrong != bytes[at]
+  require at < bytes.size <= Size.max_items(), wrong != bytes[at]
   claim plain.sum(bytes.with_item_at(at, wrong)) != plain.sum(bytes)
 }
 
 // Position matters: it shows when two different bytes change places, if they're less than the
 // modulus apart.
 pub proof fn swap_is_noticed(bytes: [u8], first: Size, second: Size) {
-  require first < second < bytes.size, second - first < modulus, bytes[first] != bytes[second]
+  require first < second < bytes.size <= Size.max_items()
+  require second - first < modulus, bytes[first] != bytes[second]
   claim plain.sum(bytes.with_item_at(first, bytes[second]).with_item_at(second, bytes[first]))
     != plain.sum(bytes)
 
@@ -72,7 +76,8 @@ pub proof fn swap_is_noticed(bytes: [u8], first: Size, second: Size) {
 
 // So does any damage to two bytes that are that close.
 pub proof fn two_changed_bytes_are_noticed(bytes: [u8], first: Size, a: u8, second: Size, b: u8) {
-  require first < second < bytes.size, second - first < modulus, a != bytes[first]
+  require first < second < bytes.size <= Size.max_items()
+  require second - first < modulus, a != bytes[first]
   claim plain.sum(bytes.with_item_at(first, a).with_item_at(second, b)) != plain.sum(bytes)
 
   // The first sum only misses it if one byte has gained just what the other lost.

@@ -77,6 +77,7 @@ internal spec fn is_hop(before: [u8], after: [u8], size: Int) -> Bool {
 
 proof fn hop_is_intact_only_if_it_was(before: [u8], after: [u8]) {
   require is_hop(before, after, before.size), after[header_size..] == before[header_size..]
+  require before.size <= Size.max_items()  // An importer needs this, as laws.stet explains.
   claim is_intact(after) == is_intact(before)
 
   stored = Checksum.from_bits(before.load_be64(0)) else return

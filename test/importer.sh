@@ -14,7 +14,6 @@ for file in "$package"/test/importer/*.stet; do
   sed 's|^import relaysum|import mine/relaysum|' "$file" > "src/${file##*/}"
 done
 
-stet prove --thorough
 stet release --no-tests -o out/importer
 test "$(out/importer)" = "true
 true"
