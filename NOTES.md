@@ -1,14 +1,11 @@
 # Notes
 
-## Open questions
-- Must rule 5 also cover one byte damaged before a tagging relay and another after it? It doesn't: if the checksum's last byte changes before, and the tag's first byte changes by the same amount after, the message passes. Only rereading the payload at each tagging relay could stop that, and SPEC.md and rule 6 rule that out.
-
 ## Rules that must always hold
 1. Putting off the reduction never changes a checksum, however long the message is and even if every byte is 255.
 2. Patching an intact message gives exactly the checksum that summing it afresh would.
 3. A message that was failing its check still fails after a relay patches or tags it, wherever the damage is.
 4. A relay raises the hop count by one and leaves the payload's bytes alone, though a tagging relay adds its tag after them. If it refuses a message, it changes nothing and adds no tag.
-5. Position matters: one changed byte is noticed. In a message of up to 4,294,967,291 bytes, so are any two, even if they only changed places.
+5. Position matters: one changed byte is noticed. In a message of up to 4,294,967,291 bytes, so are any two, even if they only changed places. This is about bytes changed in place, with no relay between the changes.
 6. A patch costs the same however large the payload is. So does bringing the checksum up to date for a tag.
 7. Relaying a frame by its first 24 bytes leaves the same message as relaying that message whole, so a failing one still fails. It touches nothing past those 24, never allocates, and changes nothing if it refuses.
 8. How a stream is cut into pieces never changes a receiver's reports, and no stream makes it panic or hang.
