@@ -92,6 +92,8 @@ A receiver passes over bytes until a good lead starts. Each report has that `off
 | `:damaged` | The message fails its check. |
 | `:cut_short` | The line went quiet before the message was whole. |
 
+**A frame with a damaged lead gets no report,** since its bytes can't be told from noise. One flipped bit in its first 14 bytes is enough. Only `passed_over` shows such frames, so counting `:damaged` reports misses them.
+
 After a delivered frame, the search goes on from its end. After any other, it goes on from that frame's second byte, since bytes may have been lost. So:
 - **A frame that's carried inside an undelivered one is found like any other,** and is delivered if it's intact. Inside a delivered one, it's only payload.
 - A frame that lost bytes holds back later reports until enough bytes have come to fill it, or you call `quiet`.

@@ -38,6 +38,13 @@ test "a frame that lost bytes doesn't take the next one with it" {
   }
 }
 
+test "a frame with a damaged lead shows only in the count of bytes passed over" {
+  var stream = framed("stop belt 2"), receiver = Receiver.new(1000)
+  stream[each(0..14)] ^= 1
+  expect receiver.receive(stream) == []
+  expect receiver.quiet() == [] and receiver.passed_over == 35
+}
+
 test "a frame over the limit is reported as soon as its lead has come" {
   stream = framed("ore") + framed("hi")
   for pieces in cuttings(stream) {
