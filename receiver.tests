@@ -1,4 +1,4 @@
-import ./helpers { framed, lead }
+import ./helpers { Call, Events, cuttings, framed, lead, stream_of }
 import ./plain
 
 fn delivered(offset: Int, payload: [u8], hops: u16 = 0) -> Report {
@@ -6,13 +6,6 @@ fn delivered(offset: Int, payload: [u8], hops: u16 = 0) -> Report {
 }
 
 fn undelivered(offset: Int, outcome: Outcome) -> Report { Report { offset, outcome } }
-
-// The stream whole, a byte at a time, and cut in two at each place.
-fn cuttings(stream: [u8]) -> List<List<[u8]>> {
-  var all: List<List<[u8]>> = [[stream], stream.chunks(1).list()]
-  for cut in 0..=stream.size { all.push([stream[..cut], stream[cut..]]) }
-  all
-}
 
 fn Receiver.receive_all(edit self, pieces: [[u8]]) -> List<Report> {
   var reports = List<Report>()
@@ -166,40 +159,13 @@ fn model(stream: [u8], start: Int, limit: Int, is_quiet: Bool) -> (List<Report>,
   (reports, passed_over)
 }
 
-// Something that happens at the end of a stream. A `u8` is a size or a distance from the end.
-type Event = send(u8) | noise(List<u8>) | false_lead(u8) | lose(u8) | flip(u8) | carry_all
-type Events = List<Event> where it.size <= 12
-
-fn stream_of(events: [Event]) -> List<u8> {
-  var stream = framed("first")
-  for event in events {
-    match event {
-      :send(size) => stream.extend(framed(List.filled_by(3 * Int(size), i => u8.wrap(i * 65))))
-      :noise(bytes) => stream.extend(bytes)
-      :false_lead(size) => stream.extend(lead(3 * u32(size)))
-      :lose(back) => stream.remove(stream.size - 1 - back % stream.size)
-      :flip(back) => stream[stream.size - 1 - back % stream.size] ^= 1
-      :carry_all => stream = framed(stream)
-    }
-  }
-
-  stream
-}
-
-type Call = receive(u8) | receive_rest | quiet
-
 test "a receiver agrees with the model after every call" (events: Events, calls: List<Call>) {
   stream = stream_of(events)
   limit = each(15, 400, 100_000)
   var receiver = Receiver.new(limit), reports = List<Report>()
   var start = 0, end = 0, passed_earlier = 0
   for call in calls + [:receive_rest, :quiet] {
-    piece = match call {
-      :receive(size) => stream[end..].first_items(size)
-      :receive_rest => stream[end..]
-      :quiet => stream[..0]
-    }
-
+    piece = call.piece(stream[end..])
     reports.append(if call is :quiet { receiver.quiet() } else { receiver.receive(piece) })
     end += piece.size
     (expected, passed_over) = model(stream[start..end], start, limit, call is :quiet)

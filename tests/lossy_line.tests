@@ -2,7 +2,7 @@
 
 import codec
 import ../frame
-import ../helpers { framed }
+import ../helpers { Events, framed, stream_of }
 import ../receiver { Receiver }
 
 // Returns what one relay sends. It relays 24 bytes and passes on as many more as it's told, as
@@ -34,4 +34,20 @@ test "a frame's hops are all counted, though the one before it lost a byte" {
 
 test "a frame goes on intact, though the one before it was cut inside its header" {
   expect relayed(concat([belt[..each(14..=23)], stop])) == stop_with_one_hop
+}
+
+// The hop count and payload of each frame that a receiver delivers.
+fn deliveries(stream: [u8], limit: Size) -> List<(Int, List<u8>)> {
+  var line = Receiver.new(limit), delivered = List<(Int, List<u8>)>()
+  for report in line.receive(stream) + line.quiet() {
+    if report.outcome is :delivered(hops, payload) { delivered.push((hops, payload)) }
+  }
+
+  delivered
+}
+
+test "a relay adds a hop to what's delivered, and loses only what's out of hops" (events: Events) {
+  stream = stream_of(events)
+  raised = deliveries(stream, 1000).map(((hops, payload)) => (hops + 1, payload))
+  expect deliveries(relayed(stream), 1000) == raised.filter(((hops, _)) => hops <= 65_535)
 }
