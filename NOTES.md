@@ -13,6 +13,8 @@
 10. A receiver's memory depends on its limit and the largest piece, never on the stream's length.
 11. A sealed payload that passes through any mix of up to 65,535 plain and tagging relays opens as that payload and then every tag in order, with every hop counted.
 12. A program that imports the package can rely, in its own claims, on what README.md calls proved about relaying and tagging.
+13. However its input is damaged or cut into pieces, a `LineRelay` sends exactly the frames that a receiver would deliver, bar those out of hops, in order, each with the same payload and one more hop.
+14. A `LineRelay`'s time doesn't grow with the hop count, and its memory is bounded as a receiver's is.
 
 ## Other rules
 - Until the line is quiet, the count of bytes passed over stops where the search is waiting: at a frame that isn't whole yet, or at a C3 with fewer than 13 bytes after it.
@@ -20,3 +22,4 @@
 - A receiver's limit may be any size. Below 10, every frame is too large.
 - A damaged message gets its tag like any other, even if its stored checksum is one that no message could have.
 - Tags may make a message too large for a frame. It's framing that refuses it then, and not the relay.
+- A frame that's out of hops and also damaged, too large or cut short is reported by a `LineRelay` as a receiver would report it, and not as `:too_many_hops`.

@@ -19,9 +19,6 @@ internal const checksum_size = 8
 pub const header_size = checksum_size + 2
 pub const max_hops = 65_535
 
-// The checksum of a new message, as far as its payload.
-const no_hops: Checksum = plain.sum([0, 0])
-
 pub data Contents { hops: u16, payload: [u8] }
 pub type OpenError = too_short | damaged
 pub type RelayError = too_short | too_many_hops
@@ -94,16 +91,25 @@ pub fn seal(payload: [u8]) -> List<u8> {
   claim terminates
   claim never panics
 
-  checksum = no_hops.extended(payload)
+  seal_after(0, payload)
+}
+
+// Returns the message that sealing a payload, and relaying it `hops` times, would leave.
+internal inline fn seal_after(hops: u16, payload: [u8]) -> List<u8> {
+  claim result.size == header_size + payload.size
+  claim result.load_be16(checksum_size) == hops and result[header_size..] == payload
+  claim is_intact(result)
+
+  checksum = plain.sum(hops.be_bytes()).extended(payload)
   var bytes = List<u8>()
   bytes.reserve_exact(header_size + payload.size)
   bytes.put_be64(checksum.bits())
-  bytes.put_be16(0)
+  bytes.put_be16(hops)
   bytes.extend(payload)
 
   // The message holds that checksum, and then the bytes that it was made from.
   prove bytes.load_be64(0) == checksum.bits()
-  proof plain.weighted_join([0, 0], payload)
+  proof plain.weighted_join(hops.be_bytes(), payload)
   bytes
 }
 
