@@ -213,4 +213,4 @@ The proofs trust Stet's compiler, its standard library, and that a parallel loop
 - The same goes for tagging. The script fails if tags take 1.5 times as long in a gigabyte as in a small message, when both lists have room. It allows 20 s for a tag of a gigabyte, and for 65,535 tags on a payload of a gigabyte.
 - That search.stet is the search described above is tested, through the receiver, on known answers and against a separate model on generated streams.
 - A receiver's time is only measured. test/noisy_line.sh allows 20 s for each of the streams above. Its real memory, which includes spare capacity and the reports, was measured by hand.
-- The largest frame takes about 13 GB of memory to try, so no script runs it. `stet build bench/line.stet -o tmp/line && tmp/line largest` does.
+- The largest frame takes about 17 GB of memory to try, so no script runs it. `stet build bench/line.stet -o tmp/line && tmp/line largest` does.

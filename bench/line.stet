@@ -1,10 +1,11 @@
 // Checks and times frames at full size. Name `largest` to try the largest frame instead, which
-// takes about 13 GB of memory.
+// takes about 17 GB of memory.
 
 import random
 import relaysum/frame
+import relaysum/line_relay { LineRelay }
 import relaysum/message
-import relaysum/receiver { Receiver, Report }
+import relaysum/receiver { Receiver }
 
 const gigabyte = 1 << 30
 const piece_size = 64 * 1024
@@ -15,9 +16,35 @@ const time_limit = 20s
 
 data Tally { delivered: Int = 0, undelivered: Int = 0, passed_over: Int = 0 }
 
-fn Tally.add(edit self, reports: [Report]) {
-  for report in reports {
-    if report.outcome is :delivered(_, _) { @delivered += 1 } else { @undelivered += 1 }
+// What reads the line. A frame that a relay sends counts as delivered.
+trait Station {
+  tally_piece(edit self, piece: [u8], edit tally: Tally)
+  tally_rest(edit self, edit tally: Tally)
+}
+
+fn Tally.add(edit self, is_delivered: Bool) {
+  if is_delivered { @delivered += 1 } else { @undelivered += 1 }
+}
+
+Receiver is Station {
+  fn tally_piece(edit self, piece: [u8], edit tally: Tally) {
+    for report in @receive(piece) { tally.add(report.outcome is :delivered(_, _)) }
+  }
+
+  fn tally_rest(edit self, edit tally: Tally) {
+    for report in @quiet() { tally.add(report.outcome is :delivered(_, _)) }
+    tally.passed_over = @passed_over
+  }
+}
+
+LineRelay is Station {
+  fn tally_piece(edit self, piece: [u8], edit tally: Tally) {
+    for report in @receive(piece) { tally.add(report.outcome is :send(_)) }
+  }
+
+  fn tally_rest(edit self, edit tally: Tally) {
+    for report in @quiet() { tally.add(report.outcome is :send(_)) }
+    tally.passed_over = @receiver.passed_over
   }
 }
 
@@ -25,21 +52,33 @@ fn check(holds: Bool, rule: Str) {
   if not holds { panic("this doesn't hold: {rule}") }
 }
 
-// Gives a new receiver `block` over and over, and then lets the line go quiet.
-fn run(job: Str, block: [u8], repeats: Size, expected: Tally, max_piece: Size = piece_size) {
+// Gives a station `block` over and over, and then lets the line go quiet.
+fn timed<T: Station>(
+  take station: T,
+  job: Str,
+  block: [u8],
+  repeats: Size,
+  expected: Tally,
+  max_piece: Size = piece_size,
+) -> Duration {
   start = Clock.monotonic()
-  var line = Receiver.new(limit), tally = Tally {}
+  var tally = Tally {}
   for _ in 0..repeats {
-    for piece in block.chunks(max_piece) { tally.add(line.receive(piece)) }
+    for piece in block.chunks(max_piece) { station.tally_piece(piece, edit tally) }
     check(Clock.monotonic() - start < time_limit, "{job} takes less than {time_limit}")
   }
 
-  tally.add(line.quiet())
-  tally.passed_over = line.passed_over
+  station.tally_rest(edit tally)
   elapsed = Clock.monotonic() - start
-  Console.print("{job}: {elapsed}")
   check(elapsed < time_limit, "{job} takes less than {time_limit}")
   check(tally == expected, "{job} gives {expected}, and not {tally}")
+  elapsed
+}
+
+fn run(job: Str, block: [u8], repeats: Size, expected: Tally, max_piece: Size = piece_size) {
+  receiving = timed(Receiver.new(limit), "receiving {job}", block, repeats, expected, max_piece)
+  relaying = timed(LineRelay.new(limit), "relaying {job}", block, repeats, expected, max_piece)
+  Console.print("{job}: received in {receiving}, and relayed in {relaying}")
 }
 
 fn noise(size: Size) -> List<u8> {
@@ -73,6 +112,27 @@ fn receive_bare_leads() {
   run("seven million leads whose messages were lost", lead.repeat(1000), count / 1000, expected)
 }
 
+fn relay_time(hops: Size) -> Duration {
+  var bytes = message.seal("")
+  for _ in 0..hops { message.relay(edit bytes) }
+  job = "relaying 100,000 frames with {hops.with_commas()} hops"
+  timed(LineRelay.new(limit), job, frame.wrap(bytes).repeat(1000), 100, Tally {
+    delivered: 100_000,
+  })
+}
+
+// The two take turns and the best times count, so that other work on the machine can't fail it.
+fn compare_hop_counts() {
+  var first_hop = time_limit, last_hop = time_limit
+  for _ in 0..15 {
+    first_hop = min(first_hop, relay_time(0))
+    last_hop = min(last_hop, relay_time(message.max_hops - 1))
+  }
+
+  Console.print("relaying 100,000 frames: {first_hop} on the first hop, and {last_hop} on the last")
+  check(last_hop < first_hop * 3 / 2, "a relay's time doesn't grow with the hop count")
+}
+
 fn largest_frame() -> List<u8> {
   var bytes = message.seal(List.filled(frame.max_message_size - message.header_size, u8(255)))
   framed = frame.wrap(bytes)
@@ -96,10 +156,34 @@ fn receive_largest_frame() {
   )
 }
 
+fn relay_largest_frame() {
+  var framed = largest_frame(), relay = LineRelay.new(frame.max_message_size)
+  var head = copy framed[..frame.head_size]
+  size = framed.size
+  _ = frame.relay(edit head)
+  check(relay.receive(framed[..size - 1]).is_empty(), "a relay waits for the last byte")
+
+  framed = []  // This leaves room for the relay's copies.
+  reports = relay.receive([255])
+  check(
+    reports.size == 1
+      and reports[0].outcome is :send(sent)
+      and sent.size == size
+      and sent.starts_with(head)
+      and sent[head.size..].all(byte => byte == 255),
+    "the largest frame goes on",
+  )
+}
+
 fn main() {
-  if Env.args().any(arg => arg == "largest") { return receive_largest_frame() }
+  if Env.args().any(arg => arg == "largest") {
+    receive_largest_frame()
+    return relay_largest_frame()
+  }
+
   for payload_size in [0, 1000, limit - message.header_size] { receive_frames(payload_size) }
   receive_noise()
   receive_single_bytes()
   receive_bare_leads()
+  compare_hop_counts()
 }

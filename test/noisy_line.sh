@@ -1,5 +1,5 @@
 #!/bin/sh
-# Gives an optimized receiver streams of full size, and checks its reports and its time.
+# Gives an optimized receiver and relay streams of full size, and checks their reports and times.
 set -e
 
 folder=$(mktemp -d)
