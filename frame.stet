@@ -58,6 +58,15 @@ pub spec fn has_good_lead(bytes: [u8]) -> Bool {
     and Checksum.from_bits(bytes.load_be64(6)) == plain.sum(bytes[..6])
 }
 
+// Whether these bytes are just one intact frame, with this hop count and payload.
+pub spec fn is_frame_of(bytes: [u8], hops: Int, payload: [u8]) -> Bool {
+  has_good_lead(bytes)
+    and bytes.load_be32(2) == bytes.size - 14
+    and message.is_intact(bytes[14..])
+    and bytes[14..].load_be16(8) == hops
+    and bytes[24..] == payload
+}
+
 // Returns a message's frame. It doesn't look for damage in the message.
 pub fn wrap(bytes: [u8]) -> List<u8> fails WrapError {
   claim succeeds == (10 <= bytes.size <= 4_294_967_291)

@@ -56,9 +56,13 @@ internal spec fn has_searched(
   line: Line,
   reports: [Report],
 ) -> Bool {
+  has_advanced(before, after, line) and as_findings(reports) == search.findings(line, before.offset)
+}
+
+// Whether it has got to where that search stops.
+internal spec fn has_advanced(before: Receiver, after: Receiver, line: Line) -> Bool {
   after.stream == line.stream
     and after.limit == line.limit
-    and as_findings(reports) == search.findings(line, before.offset)
     and after.offset == search.stop(line, before.offset)
     and after.passed_over == before.passed_over + search.passed_over(line, before.offset)
 }

@@ -99,3 +99,15 @@ pub proof fn noise_is_passed_over(line: Line, at: Int, end: Int) {
 
   if at < end { noise_is_passed_over(line, at + 1, end) }
 }
+
+// Whether what's delivered, if anything, is small enough to be framed again.
+pub spec fn Verdict.fits_a_frame(self) -> Bool {
+  if self is :delivered(_, payload) { 10 + payload.size <= 4_294_967_291 } else { true }
+}
+
+pub proof fn deliveries_fit_a_frame(line: Line, at: Int) {
+  decreases max(line.stream.size - at, 0)
+  claim every finding in findings(line, at) { finding.verdict.fits_a_frame() }
+
+  if verdict(line, at) is not :unsettled { deliveries_fit_a_frame(line, next(line, at)) }
+}
