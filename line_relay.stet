@@ -17,7 +17,7 @@ pub data Report { offset: Int, outcome: Outcome }
 pub type LineRelay { pub readonly receiver: Receiver }
 
 // The rule for one frame, given what a receiver makes of it.
-spec fn is_outcome_for(verdict: Verdict, outcome: Outcome) -> Bool {
+pub spec fn is_outcome_for(verdict: Verdict, outcome: Outcome) -> Bool {
   opaque
 
   match outcome {
@@ -30,7 +30,7 @@ spec fn is_outcome_for(verdict: Verdict, outcome: Outcome) -> Bool {
   }
 }
 
-internal spec fn are_reports_for(findings: [Finding], reports: [Report]) -> Bool {
+pub spec fn are_reports_for(findings: [Finding], reports: [Report]) -> Bool {
   reports.size == findings.size and every i in 0..reports.size {
     reports[i].offset == findings[i].offset
       and is_outcome_for(findings[i].verdict, reports[i].outcome)
@@ -38,7 +38,7 @@ internal spec fn are_reports_for(findings: [Finding], reports: [Report]) -> Bool
 }
 
 // Whether a relay has searched this line as a receiver does, and kept the rule for each frame.
-internal spec fn has_relayed(
+pub spec fn has_relayed(
   before: LineRelay,
   after: LineRelay,
   line: Line,

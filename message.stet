@@ -56,7 +56,7 @@ spec fn is_ordinary_hop(bytes: [u8]) -> Bool {
 }
 
 // Whether the header has changed as one hop changes it, in a message of `size` bytes.
-internal spec fn is_hop(before: [u8], after: [u8], size: Int) -> Bool {
+pub spec fn is_hop(before: [u8], after: [u8], size: Int) -> Bool {
   if before.size < header_size or after.size < header_size { return false }
   if after.load_be16(checksum_size) != before.load_be16(checksum_size) + 1 { return false }
   stored =
@@ -72,7 +72,8 @@ internal spec fn is_hop(before: [u8], after: [u8], size: Int) -> Bool {
     )
 }
 
-proof fn hop_is_intact_only_if_it_was(before: [u8], after: [u8]) {
+// `frame.relay` may not see the payload, so a claim about the whole message needs to cite this.
+pub proof fn hop_is_intact_only_if_it_was(before: [u8], after: [u8]) {
   require is_hop(before, after, before.size), after[header_size..] == before[header_size..]
   require before.size <= Size.max_items()  // An importer needs this, as laws.stet explains.
   claim is_intact(after) == is_intact(before)

@@ -29,14 +29,14 @@ pub type Receiver {
   claim 0 <= @passed_over <= @offset <= @stream.size <= Int.max_value()
   claim @backlog.bytes() == @stream[@offset..]
 
-internal spec fn Receiver.position(self) -> Int { @offset }
+pub spec fn Receiver.position(self) -> Int { @offset }
 
 // The line once `more` has come too.
-internal spec fn Receiver.line(self, more: [u8], is_quiet: Bool) -> Line {
+pub spec fn Receiver.line(self, more: [u8], is_quiet: Bool) -> Line {
   Line { stream: @stream + more, limit: @limit, is_quiet }
 }
 
-internal spec fn Outcome.verdict(self) -> Verdict {
+pub spec fn Outcome.verdict(self) -> Verdict {
   match self {
     :delivered(hops, payload) => :delivered(hops, payload)
     :too_large => :too_large
@@ -45,22 +45,17 @@ internal spec fn Outcome.verdict(self) -> Verdict {
   }
 }
 
-internal spec fn as_findings(reports: [Report]) -> [Finding] {
+pub spec fn as_findings(reports: [Report]) -> [Finding] {
   reports.map(report => Finding { offset: report.offset, verdict: report.outcome.verdict() })
 }
 
 // Whether a receiver has searched this line just as search.stet defines it.
-internal spec fn has_searched(
-  before: Receiver,
-  after: Receiver,
-  line: Line,
-  reports: [Report],
-) -> Bool {
+pub spec fn has_searched(before: Receiver, after: Receiver, line: Line, reports: [Report]) -> Bool {
   has_advanced(before, after, line) and as_findings(reports) == search.findings(line, before.offset)
 }
 
 // Whether it has got to where that search stops.
-internal spec fn has_advanced(before: Receiver, after: Receiver, line: Line) -> Bool {
+pub spec fn has_advanced(before: Receiver, after: Receiver, line: Line) -> Bool {
   after.stream == line.stream
     and after.limit == line.limit
     and after.offset == search.stop(line, before.offset)

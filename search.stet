@@ -1,5 +1,7 @@
 // The definition of a receiver's search, over the whole stream. Only proofs use it.
 
+pub module
+
 import ./frame { has_good_lead }
 import ./message { is_intact }
 

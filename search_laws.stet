@@ -1,13 +1,15 @@
 // The rules for receiving. Each call of a receiver is proved to follow search.stet, so these laws
 // are about that, and the last ones state them again through the calls that a caller makes.
 
+pub module
+
 import ./frame { has_good_lead }
 import ./message { is_intact }
 import ./receiver { Receiver, Report, as_findings, has_searched }
 import ./search { Finding, Line, findings, frame_end, next, passed_over, stop, verdict }
 
 // Whether `early` is this line as it was at some time before it went quiet.
-spec fn is_earlier(early: Line, line: Line) -> Bool {
+pub spec fn is_earlier(early: Line, line: Line) -> Bool {
   not early.is_quiet and early.limit == line.limit and early.stream.is_prefix_of(line.stream)
 }
 
@@ -32,7 +34,7 @@ pub proof fn search_resumes(early: Line, line: Line, at: Int) {
 }
 
 // Whether these bytes of the stream are one whole frame within the limit, whose message is intact.
-spec fn is_intact_frame(line: Line, at: Int, end: Int) -> Bool {
+pub spec fn is_intact_frame(line: Line, at: Int, end: Int) -> Bool {
   opaque
 
   0 <= at
@@ -43,7 +45,7 @@ spec fn is_intact_frame(line: Line, at: Int, end: Int) -> Bool {
 }
 
 // Whether what's delivered here, if anything, is just what an intact frame at its offset holds.
-spec fn is_genuine(line: Line, finding: Finding) -> Bool {
+pub spec fn is_genuine(line: Line, finding: Finding) -> Bool {
   opaque
 
   :delivered(hops, payload) = finding.verdict else return true
@@ -61,7 +63,7 @@ pub proof fn only_intact_frames_are_delivered(line: Line, at: Int) {
 }
 
 // Whether this is the delivery of a frame that the byte at `offset` is part of.
-spec fn covers(finding: Finding, offset: Int) -> Bool {
+pub spec fn covers(finding: Finding, offset: Int) -> Bool {
   finding.verdict is :delivered(_, payload)
     and finding.offset <= offset < finding.offset + 24 + payload.size
 }
@@ -90,7 +92,7 @@ pub proof fn no_intact_frame_is_missed(line: Line, at: Int, start: Int, end: Int
   if next(line, at) <= start { no_intact_frame_is_missed(line, next(line, at), start, end) }
 }
 
-spec fn delivered_size(finding: Finding) -> Int {
+pub spec fn delivered_size(finding: Finding) -> Int {
   if finding.verdict is :delivered(_, payload) { 24 + payload.size } else { 0 }
 }
 
@@ -104,7 +106,11 @@ pub proof fn every_byte_is_counted(line: Line, at: Int) {
 }
 
 // However bytes are cut into pieces, the reports and the count are those of one search of them all.
-pub fn receive_in_pieces(edit receiving: Receiver, bytes: [u8], sizes: [Size]) -> List<Report> {
+internal fn receive_in_pieces(
+  edit receiving: Receiver,
+  bytes: [u8],
+  sizes: [Size],
+) -> List<Report> {
   claim has_searched(old receiving, receiving, (old receiving).line(bytes, is_quiet: false), result)
 
   spec line = receiving.line(bytes, is_quiet: false)
@@ -127,7 +133,11 @@ pub fn receive_in_pieces(edit receiving: Receiver, bytes: [u8], sizes: [Size]) -
 }
 
 // The same holds if the line then goes quiet.
-pub fn receive_until_quiet(edit receiving: Receiver, bytes: [u8], sizes: [Size]) -> List<Report> {
+internal fn receive_until_quiet(
+  edit receiving: Receiver,
+  bytes: [u8],
+  sizes: [Size],
+) -> List<Report> {
   spec line = (old receiving).line(bytes, is_quiet: true)
   claim has_searched(old receiving, receiving, line, result)
 

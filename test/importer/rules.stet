@@ -125,3 +125,12 @@ pub fn frame_relays_as_its_message(edit whole: [u8], given: Size) -> Bool {
   prove bytes[14..24] == whole[..10]
   bytes[14..] == whole
 }
+
+pub fn relay_head(edit bytes: [u8]) {
+  require bytes.size >= 24, bytes.load_be32(2) == bytes.size - 14
+  claim is_intact(bytes[14..]) == is_intact((old bytes)[14..])
+
+  spec before = bytes
+  _ = frame.relay(edit bytes[..24]) catch _ { return }
+  proof message.hop_is_intact_only_if_it_was(before[14..], bytes[14..])
+}
