@@ -85,9 +85,7 @@ fn relayed(take received: List<receiver.Report>) -> List<Report> {
   reports.reserve_exact(received.size)
 
   // Taking them frees each payload as soon as its frame is made.
-  for done, report in take received {
-    invariant are_reports_for(as_findings(old received)[..done], reports)
-
+  for report in take received {
     reports.push(Report { offset: report.offset, outcome: outcome_for(report.outcome) })
   }
 

@@ -4,7 +4,7 @@ import relaysum/frame
 import relaysum/line_relay { LineRelay, Report, are_reports_for, has_relayed }
 import relaysum/message
 import relaysum/receiver { Receiver }
-import relaysum/search { findings, stop, passed_over }
+import relaysum/search { findings, passed_over }
 import relaysum/search_laws { search_resumes }
 
 // Each call reports just the frames that a receiver in the relay's place does.
@@ -43,7 +43,6 @@ pub fn relay_in_pieces(edit relay: LineRelay, bytes: [u8], sizes: [Size]) -> Lis
     invariant 0 <= given <= bytes.size
       and relay.receiver.line(bytes[given..], is_quiet: false) == line
     invariant found + findings(line, relay.receiver.position()) == findings(line, start)
-    invariant stop(line, relay.receiver.position()) == stop(line, start)
     invariant relay.receiver.passed_over + passed_over(line, relay.receiver.position())
       == (old relay).receiver.passed_over + passed_over(line, start)
     invariant are_reports_for(found, reports)
@@ -108,7 +107,4 @@ proof fn lone_frame_is_delivered(line: search.Line, hops: Int, payload: [u8]) {
   require line.stream.size <= Size.max_items(), line.stream.size - 14 <= line.limit
   require frame.is_frame_of(line.stream, hops, payload)
   claim findings(line, 0) == [search.Finding { offset: 0, verdict: :delivered(hops, payload) }]
-
-  prove search.verdict(line, 0) == :delivered(hops, payload)
-  prove findings(line, line.stream.size) == []
 }

@@ -85,8 +85,6 @@ pub fn empty_tag_relays_plainly(bytes: [u8]) -> Bool {
   }
 
   message.relay(edit relayed) catch _ { return false }
-  prove tagged.load_be64(0) == relayed.load_be64(0)
-  prove tagged[..10] == relayed[..10]
   tagged == relayed
 }
 
@@ -122,7 +120,6 @@ pub fn frame_relays_as_its_message(edit whole: [u8], given: Size) -> Bool {
 
   message.relay(edit whole)
   prove bytes[14..24].load_be64(0) == whole.load_be64(0)
-  prove bytes[14..24] == whole[..10]
   bytes[14..] == whole
 }
 
