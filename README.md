@@ -53,7 +53,7 @@ import mine/relaysum/receiver { Receiver }
 
 fn main() {
   var bytes = frame.wrap(message.seal("belt 4: 310 t/h"))
-  _ = frame.relay(edit bytes[..frame.head_size])  // A relay needs only the first 24 bytes.
+  _ = frame.relay(edit bytes[..frame.head_size])  // This needs only the first 24 bytes.
 
   var line = Receiver.new(limit: 1000)
   var reports = line.receive(bytes[..30])  // The rest of this copy is lost.
@@ -77,7 +77,7 @@ A frame is a lead of 14 bytes and then the message. The lead is C3 5A, the messa
 | Call | What it does |
 |-|-|
 | `frame.wrap(bytes)` | Returns a message's frame, without checking the message. It fails with `:too_short` or `:too_large`. |
-| `frame.relay(edit bytes)` | Relays a frame by its first 24 bytes, and returns the payload's size, which is how many bytes follow them. It fails with `:too_short`, `:bad_lead` or `:too_many_hops`, in that order, and then changes nothing. |
+| `frame.relay(edit bytes)` | Is only for a frame whose bounds are known (see below). It relays the frame by its first 24 bytes, and returns the payload's size, which is how many bytes follow them. It fails with `:too_short`, `:bad_lead` or `:too_many_hops`, in that order, and then changes nothing. |
 | `Receiver.new(limit)` | Returns a receiver that accepts messages of up to `limit` bytes, counting their 10-byte header. |
 | `line.receive(piece)` | Takes the stream's next bytes, and returns the reports that they settle. |
 | `line.quiet()` | Says that the line has gone quiet. It finishes the search, returns the remaining reports and keeps no bytes. Offsets go on counting. |
@@ -98,6 +98,63 @@ After a delivered frame, the search goes on from its end. After any other, it go
 - **A frame that's carried inside an undelivered one is found like any other,** and is delivered if it's intact. Inside a delivered one, it's only payload.
 - A frame that lost bytes holds back later reports until enough bytes have come to fill it, or you call `quiet`.
 - If a frame loses its last bytes, and they're just what the next frame starts with, such as a C3, it's still delivered. The next one then starts inside it, and is passed over with no report.
+
+## Relaying on a line that may lose bytes
+**`frame.relay` is only for frames whose bounds are known,** since 24 bytes can't show whether a frame is whole. If you use it to walk along a stream, lost bytes harm the intact frames that follow, with no warning:
+- After a frame that lost even one byte, the next one's start is taken for payload. That frame is delivered with too few hops.
+- After a frame that's cut to 14 to 23 bytes, the next one's lead is patched as if it were a header. That frame is lost with no report.
+
+On such a line, use a `LineRelay`. **It passes on exactly the frames that a receiver would deliver,** bar those that are out of hops. To do that it reads each payload to check it, which the other relays never do.
+```stet
+import mine/relaysum/frame
+import mine/relaysum/line_relay { LineRelay }
+import mine/relaysum/message
+import mine/relaysum/receiver { Receiver }
+
+fn main() {
+  belt = frame.wrap(message.seal("belt 4: 310 t/h"))
+  stop = frame.wrap(message.seal("stop belt 2"))
+
+  var relay = LineRelay.new(limit: 1000)
+  var reports = relay.receive(belt[..belt.size - 1])  // Its last byte is lost.
+  reports.append(relay.receive(stop))
+  reports.append(relay.quiet())
+
+  // This prints "0: damaged".
+  var sent = List<u8>()
+  for report in reports {
+    match report.outcome {
+      :send(bytes) => sent.extend(bytes)
+      :too_many_hops => Console.print("{report.offset}: out of hops")
+      :too_large => Console.print("{report.offset}: too large")
+      :damaged => Console.print("{report.offset}: damaged")
+      :cut_short => Console.print("{report.offset}: cut short")
+    }
+  }
+
+  // This prints "stop belt 2, after 1 hop".
+  var line = Receiver.new(limit: 1000)
+  for report in line.receive(sent) {
+    if report.outcome is :delivered(hops, payload) {
+      Console.print("{payload.utf8_lossy()}, after {hops} hop")
+    }
+  }
+}
+```
+
+| Call | What it does |
+|-|-|
+| `LineRelay.new(limit)` | Returns a relay that passes on messages of up to `limit` bytes, counting their 10-byte header. |
+| `relay.receive(piece)`, `relay.quiet()` | Return a report for each one that a receiver would, at the same call and with the same `offset`. |
+| `relay.receiver.passed_over` | How many bytes its receiver has passed over. Only this shows a frame with a damaged lead, which gets no report and doesn't go on. |
+
+| Outcome | When |
+|-|-|
+| `:send(bytes)` | A receiver would deliver the frame. Pass on `bytes`, which is the whole frame as relaying it once would leave it. Pass on nothing else. |
+| `:too_many_hops` | A receiver would deliver the frame, but it has made 65,535 hops. Its bytes don't count as passed over. |
+| `:too_large`, `:damaged`, `:cut_short` | A receiver would report the same. |
+
+A frame only goes on once it's whole, and what's said above of a receiver's search holds here too. So call `quiet` when the line goes quiet, or a frame that lost bytes may hold back later ones. Between calls, a relay keeps nothing but its receiver.
 
 ## The demo
 `stet run demo/main.stet` sends three messages through 48 relays, and damages two on the way. Then it sends three frames over a line that loses bytes from two, and recovers the one between them.
@@ -140,19 +197,19 @@ A hop takes 2 to 3 ns, whether the payload is 16 bytes or a gigabyte. With sever
 
 A tagging relay sums only the tag. With a tag of three bytes it takes about 25 ns, whether the payload is 22 bytes or a gigabyte. It takes longer when the list has to grow, as a newly sealed one usually does: about 14 ms for a gigabyte. To do that ahead of time, call `bytes.reserve(n)`.
 
-These are from one run of test/noisy_line.sh, where a receiver with a limit of ten megabytes is given pieces of 64 KiB.
+These are from one run of test/noisy_line.sh, where a receiver or a `LineRelay` with a limit of ten megabytes is given pieces of 64 KiB.
 
-| Stream | Time |
-|-|-|
-| A gigabyte of the smallest frames | 1.6 s |
-| A gigabyte of frames of a kilobyte or of ten megabytes, or of random noise | 0.2 to 0.4 s |
-| One frame of ten megabytes, given a byte at a time | 0.2 s |
-| Seven million leads in a row, each for ten megabytes that never came | 0.5 s |
+| Stream | Receiver | `LineRelay` |
+|-|-|-|
+| A gigabyte of the smallest frames | 1.0 s | 2.4 s |
+| A gigabyte of frames of a kilobyte or of ten megabytes, or of random noise | 0.1 to 0.4 s | 0.2 to 1.0 s |
+| One frame of ten megabytes, given a byte at a time | 0.2 s | 0.2 s |
+| Seven million leads in a row, each for ten megabytes that never came | 0.4 s | 0.4 s |
 
 ## What's proved
 plain.stet defines the checksum, and reduces after every byte. The proofs are about the tuned code that you call, for every input. proved.stet states the main rules in a caller's terms.
 
-Your own claims can rely on the rules for relaying and tagging, and your release then proves them again. test/importer/ shows how to state them, and test/importer.sh releases it as a separate project.
+Your own claims can rely on the rules for relaying and tagging, and your release then proves them again. test/importer/ shows how to state them, and test/importer.sh releases it as a separate project. The modules `search` and `search_laws` are public only for such claims.
 
 **Summing**
 - `sum` and `extended` give exactly plain.stet's sums, on one thread or on the cores, whole or in pieces.
@@ -203,6 +260,12 @@ The proofs are for bytes that are changed in place, with no relay between the tw
 - Between calls, fewer than `limit + 14` bytes are waiting. The buffer holds at most twice that and the latest piece, and is empty after `quiet`.
 - Both calls always finish, and `quiet` never panics. `receive` can only panic at its check that the stream isn't too long for an offset to count. That check is set at 2^63 bytes, or 290 years at a gigabyte a second, but no proof covers that number.
 
+**Relaying a line.** line_relay.stet has the rule for each call, and test/importer/line_rules.stet has the rest.
+- However the stream is damaged or cut into pieces, a `LineRelay` gives one report for each of a receiver's, at the same call, in the same order and with the same offset.
+- Each frame that a receiver would deliver is sent as an intact frame with the same payload and one more hop, or is `:too_many_hops` if it has made 65,535. Any other has the receiver's reason.
+- What's sent is the very bytes that `frame.relay` would leave.
+- Both calls always finish, and `quiet` never panics. `receive` can only panic at its receiver's check of the stream's length.
+
 The proofs trust Stet's compiler, its standard library, and that a parallel loop gives a plain loop's result. They don't cover running out of memory. That a call never allocates isn't checked for a JavaScript build.
 
 ## What's only tested, or checked at run time
@@ -213,4 +276,5 @@ The proofs trust Stet's compiler, its standard library, and that a parallel loop
 - The same goes for tagging. The script fails if tags take 1.5 times as long in a gigabyte as in a small message, when both lists have room. It allows 20 s for a tag of a gigabyte, and for 65,535 tags on a payload of a gigabyte.
 - That search.stet is the search described above is tested, through the receiver, on known answers and against a separate model on generated streams.
 - A receiver's time is only measured. test/noisy_line.sh allows 20 s for each of the streams above. Its real memory, which includes spare capacity and the reports, was measured by hand.
+- A `LineRelay`'s time is only measured too, on the same streams. The script also fails if a frame's last hop takes 1.5 times as long as its first. No claim covers a relay's memory, which was measured by hand: it's a receiver's, and during a call its own reports and two more copies of one frame.
 - The largest frame takes about 17 GB of memory to try, so no script runs it. `stet build bench/line.stet -o tmp/line && tmp/line largest` does.

@@ -92,6 +92,8 @@ pub fn wrap(bytes: [u8]) -> List<u8> fails WrapError {
 
 // Raises the hop count and corrects the checksum, given a frame's first `head_size` bytes or more.
 // Returns the payload's size, which is how many more bytes there are to pass on after those.
+//
+// It's only for a frame whose bounds are known. On a line that may lose bytes, use a `LineRelay`.
 pub fn relay(edit bytes: [u8]) -> Size fails RelayError {
   claim (fails :too_short) == (bytes.size < 24)
   claim (fails :bad_lead) == (bytes.size >= 24 and not has_good_lead(old bytes))
