@@ -1,5 +1,5 @@
 import codec
-import ./helpers { framed, lead }
+import ./helpers { framed, framed_after, lead }
 
 test "a frame is a lead and then the message" {
   expect codec.hex(framed("hi")) == "c35a0000000c000006660000012a" + "0000013d000000d200006869"
@@ -51,6 +51,31 @@ test "a relay refuses too few bytes, then a bad lead, then too many hops, and ch
   }
 
   expect bytes == before
+}
+
+// What a call's failure prints as, or none if the call succeeds.
+fn failure_text<T, E: Shown>(call: fn() -> T fails E) -> Text? {
+  _ = call() catch e { return "{e}" }
+  none
+}
+
+test "each refusal of a message says why" {
+  var spent = copy framed_after(65_535, "hi")[14..]
+  too_short = "the message is shorter than its header"
+  expect failure_text(() => message.open(spent[..9])) == too_short
+  expect failure_text(() => message.relay(edit spent[..9])) == too_short
+  expect failure_text(() => message.relay(edit spent)) == "the message has already made 65535 hops"
+}
+
+test "each refusal of a frame says why" {
+  var spent = framed_after(65_535, "hi"), zeros = List.filled(24, u8(0))
+  expect failure_text(() => wrap(zeros[..9])) == "the message is shorter than its header"
+  expect failure_text(() => relay(edit spent[..23])) == "a relay needs the frame's first 24 bytes"
+  expect failure_text(() => relay(edit spent)) == "the message has already made 65535 hops"
+  expect failure_text(() => relay(edit zeros)) == "the frame doesn't start with a good lead"
+
+  // A message that gets this from `wrap` would take 4 GB.
+  expect "{WrapError.too_large}" == "a frame can't hold more than 4,294,967,291 bytes"
 }
 
 test "relaying a frame leaves what relaying its message does" (

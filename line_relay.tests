@@ -67,6 +67,18 @@ test "a frame inside one that goes on is only payload" {
   expect sent(reports).size == 64 and sent(reports).ends_with(stop)
 }
 
+test "a frame inside one that's too large goes on" {
+  var relay = LineRelay.new(30)
+  expect relay.receive(framed(concat(["log: ", stop])))
+    == [at(0, :too_large), at(29, :send(stop_with_one_hop))]
+  expect relay.receiver.passed_over == 29
+}
+
+test "a frame goes on as its hop count carries" {
+  carried = from_hex("c35a0000000c000006660000012a00000141000000d301006869")
+  expect relay_all([framed_after(255, "hi")]) == [at(0, :send(carried))]
+}
+
 test "a frame that's out of hops or over the limit doesn't go on" {
   stream = framed_after(65_535, "hi") + framed_after(65_534, "hi") + framed("ore")
   last_hop = from_hex("c35a0000000c000006660000012a00000836000002d0ffff6869")
@@ -74,6 +86,21 @@ test "a frame that's out of hops or over the limit doesn't go on" {
     expect relay_all(pieces, limit: 12)
       == [at(0, :too_many_hops), at(26, :send(last_hop)), at(52, :too_large)]
   }
+}
+
+// What a new relay reports once the line is quiet, and how many bytes it has passed over.
+fn relay_and_count(stream: [u8], limit: Size = 1000) -> (List<Report>, Int) {
+  var relay = LineRelay.new(limit)
+  reports = relay.receive(stream) + relay.quiet()
+  (reports, relay.receiver.passed_over)
+}
+
+test "a frame is only reported as out of hops if a receiver would deliver it" {
+  spent = framed_after(65_535, "hi")
+  expect relay_and_count(spent) == ([at(0, :too_many_hops)], 0)
+  expect relay_and_count(concat([spent[..25], "o"])) == ([at(0, :damaged)], 26)
+  expect relay_and_count(spent[..25]) == ([at(0, :cut_short)], 25)
+  expect relay_and_count(spent, limit: 11) == ([at(0, :too_large)], 26)
 }
 
 test "a frame with a damaged lead shows only in the count of bytes passed over" {

@@ -53,6 +53,13 @@ test "a flipped bit anywhere still fails after each relay" {
   }
 }
 
+// README.md gives this limit.
+test "three changed bytes can go unnoticed" {
+  var bytes = seal("load 020 t")
+  bytes[header_size + 5..header_size + 8].copy_from("101")
+  expect open(bytes) == Contents { hops: 0, payload: "load 101 t" }
+}
+
 // The sums of an empty payload are 1 and 2, so adding the modulus to either still fits in 32 bits.
 test "a stored sum that's too large by just the modulus isn't mended by a relay" {
   var bytes = seal("")

@@ -38,6 +38,13 @@ test "a frame with a damaged lead shows only in the count of bytes passed over" 
   expect receiver.quiet() == [] and receiver.passed_over == 35
 }
 
+test "a C3 isn't passed over until 13 more bytes have come" {
+  var receiver = Receiver.new(1000)
+  expect receiver.receive(concat([[0, 0, 0xc3], List.filled(12, u8(0))])) == []
+  expect receiver.passed_over == 2
+  expect receiver.receive([0]) == [] and receiver.passed_over == 16
+}
+
 test "a frame over the limit is reported as soon as its lead has come" {
   stream = framed("ore") + framed("hi")
   for pieces in cuttings(stream) {
@@ -64,6 +71,20 @@ test "a message's tags count towards the limit" {
   var roomy = Receiver.new(73), tight = Receiver.new(72)
   expect roomy.receive(stream) == [delivered(0, payload, hops: 48)]
   expect tight.receive(stream) == [undelivered(0, :too_large)]
+}
+
+// README.md gives this limit. The next frame's C3 fills the gap, and the checksum doesn't notice.
+test "losing a tag of C3 can deliver a wrong route, and lose the next frame" {
+  var bytes = message.seal("belt 4")
+  for tag in [0xc3, 0xc2, 0xc4] { message.relay_with_tag(edit bytes, [u8(tag)]) }
+  var stream = frame.wrap(bytes)
+  expect stream.remove(stream.size - 3) == 0xc3
+  stream.extend(framed("stop belt 2"))
+
+  var receiver = Receiver.new(1000)
+  reports = receiver.receive(stream) + receiver.quiet()
+  expect reports == [delivered(0, concat(["belt 4", [0xc2, 0xc4, 0xc3]]), hops: 3)]
+  expect receiver.passed_over == 34
 }
 
 test "a quiet line cuts a frame short, and offsets go on counting" {
