@@ -207,9 +207,9 @@ These are from one run of test/noisy_line.sh, where a receiver or a `LineRelay` 
 | Seven million leads in a row, each for ten megabytes that never came | 0.4 s | 0.4 s |
 
 ## What's proved
-plain.stet defines the checksum, and reduces after every byte. The proofs are about the tuned code that you call, for every input. proved.stet states the main rules in a caller's terms.
+plain.stet defines the checksum, and reduces after every byte. The proofs are about the tuned code that you call, for every input. proved/ states the main rules in a caller's terms.
 
-Your own claims can rely on the rules for relaying and tagging, and your release then proves them again. test/importer/ shows how to state them, and test/importer.sh releases it as a separate project. The modules `search` and `search_laws` are public only for such claims.
+Your own claims can rely on the rules for relaying and tagging, and your release then proves them again. proved/ shows how to state them, and test/importer.sh releases them in a separate project. The modules `search` and `search_laws` are public only for such claims.
 
 **Summing**
 - `sum` and `extended` give exactly plain.stet's sums, on one thread or on the cores, whole or in pieces.
@@ -260,7 +260,7 @@ The proofs are for bytes that are changed in place, with no relay between the tw
 - Between calls, fewer than `limit + 14` bytes are waiting. The buffer holds at most twice that and the latest piece, and is empty after `quiet`.
 - Both calls always finish, and `quiet` never panics. `receive` can only panic at its check that the stream isn't too long for an offset to count. That check is set at 2^63 bytes, or 290 years at a gigabyte a second, but no proof covers that number.
 
-**Relaying a line.** line_relay.stet has the rule for each call, and test/importer/line_rules.stet has the rest.
+**Relaying a line.** line_relay.stet has the rule for each call, and proved/line_relaying.stet has the rest.
 - However the stream is damaged or cut into pieces, a `LineRelay` gives one report for each of a receiver's, at the same call, in the same order and with the same offset.
 - Each frame that a receiver would deliver is sent as an intact frame with the same payload and one more hop, or is `:too_many_hops` if it has made 65,535. Any other has the receiver's reason.
 - What's sent is the very bytes that `frame.relay` would leave.

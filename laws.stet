@@ -1,6 +1,6 @@
 // The package's laws. This file has no "pub module" line, so the package's users can't import it.
 //
-// The laws sum with plain.stet, which is the checksum's definition. proved.stet states them again
+// The laws sum with plain.stet, which is the checksum's definition. proved/ states them again
 // for the functions that a caller uses.
 //
 // A law that sums bytes requires that a real list could hold them. The prover infers that here, but

@@ -1,11 +1,10 @@
-// The rules for receiving. Each call of a receiver is proved to follow search.stet, so these laws
-// are about that, and the last ones state them again through the calls that a caller makes.
+// The laws of a receiver's search, which search.stet defines. Each call of a receiver is proved to
+// follow that search, and proved/receiving.stet shows the same of any run of calls.
 
 pub module
 
 import ./frame { has_good_lead }
 import ./message { is_intact }
-import ./receiver { Receiver, Report, as_findings, has_searched }
 import ./search { Finding, Line, findings, frame_end, next, passed_over, stop, verdict }
 
 // Whether `early` is this line as it was at some time before it went quiet.
@@ -103,46 +102,4 @@ pub proof fn every_byte_is_counted(line: Line, at: Int) {
     == stop(line, at) - at
 
   if verdict(line, at) is not :unsettled { every_byte_is_counted(line, next(line, at)) }
-}
-
-// However bytes are cut into pieces, the reports and the count are those of one search of them all.
-internal fn receive_in_pieces(
-  edit receiving: Receiver,
-  bytes: [u8],
-  sizes: [Size],
-) -> List<Report> {
-  claim has_searched(old receiving, receiving, (old receiving).line(bytes, is_quiet: false), result)
-
-  spec line = receiving.line(bytes, is_quiet: false)
-  spec start = receiving.position()
-  var reports = List<Report>(), given = 0
-  for size in sizes {
-    // What's been reported and what's left make up the one search.
-    invariant 0 <= given <= bytes.size and receiving.line(bytes[given..], is_quiet: false) == line
-    invariant as_findings(reports) + findings(line, receiving.position()) == findings(line, start)
-    invariant stop(line, receiving.position()) == stop(line, start)
-
-    piece = bytes[given..].first_items(size)
-    proof search_resumes(receiving.line(piece, is_quiet: false), line, receiving.position())
-    reports.append(receiving.receive(piece))
-    given += piece.size
-  }
-
-  reports.append(receiving.receive(bytes[given..]))
-  reports
-}
-
-// The same holds if the line then goes quiet.
-internal fn receive_until_quiet(
-  edit receiving: Receiver,
-  bytes: [u8],
-  sizes: [Size],
-) -> List<Report> {
-  spec line = (old receiving).line(bytes, is_quiet: true)
-  claim has_searched(old receiving, receiving, line, result)
-
-  proof search_resumes(receiving.line(bytes, is_quiet: false), line, receiving.position())
-  var reports = receive_in_pieces(edit receiving, bytes, sizes)
-  reports.append(receiving.quiet())
-  reports
 }

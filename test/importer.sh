@@ -4,14 +4,17 @@
 set -e
 
 package=$PWD
+files=$(grep -l '^import relaysum' proved/*.stet test/importer/main.stet)
 folder=$(mktemp -d)
 trap 'rm -rf "$folder"' EXIT
 cd "$folder"
 stet new importer tool empty
 cd importer
 stet add "$package" mine/relaysum
-for file in "$package"/test/importer/*.stet; do
-  sed 's|^import relaysum|import mine/relaysum|' "$file" > "src/${file##*/}"
+
+# The project gets its main, and each file of rules that imports the package as a user would.
+for file in $files; do
+  sed 's|^import relaysum|import mine/relaysum|' "$package/$file" > "src/${file##*/}"
 done
 
 stet release --no-tests -o out/importer

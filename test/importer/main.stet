@@ -1,4 +1,5 @@
-// A program whose own claims rely on the package's. importer.sh releases it as a separate project.
+// A program whose own claims rely on the package's. importer.sh releases it as a separate project,
+// along with the rules in proved/. A new rule goes there, and not here.
 
 import relaysum/message
 

@@ -1,4 +1,4 @@
-// What README.md calls proved about a line relay, claimed with only the public names.
+// The rules for a `LineRelay`.
 
 import relaysum/frame
 import relaysum/line_relay { LineRelay, Report, are_reports_for, has_relayed }
@@ -14,19 +14,6 @@ pub fn call_both(edit relay: LineRelay, piece: [u8]?) -> (List<receiver.Report>,
   var line = copy relay.receiver
   bytes = piece else return (line.quiet(), relay.quiet())
   (line.receive(bytes), relay.receive(bytes))
-}
-
-pub fn quiet(edit relay: LineRelay) -> List<Report> {
-  claim never panics
-
-  relay.quiet()
-}
-
-pub fn relay_first_piece(piece: [u8], limit: Size) -> List<Report> {
-  claim never panics
-
-  var relay = LineRelay.new(limit)
-  relay.receive(piece)
 }
 
 // However bytes are cut into pieces, the reports are those for one search of them all.
@@ -101,6 +88,21 @@ pub fn arrives_with_one_hop(payload: [u8], limit: Size) -> Bool {
   proof lone_frame_is_delivered(line.line(sent, is_quiet: false), 1, payload)
   [arrival] = line.receive(sent) else return false
   arrival.outcome is :delivered(1, arrived) and arrived == payload
+}
+
+// An importer can rely on `quiet` never panicking.
+pub fn quiet(edit relay: LineRelay) -> List<Report> {
+  claim never panics
+
+  relay.quiet()
+}
+
+// Nor does `receive`, while the stream is too short for its offsets to run out.
+pub fn relay_first_piece(piece: [u8], limit: Size) -> List<Report> {
+  claim never panics
+
+  var relay = LineRelay.new(limit)
+  relay.receive(piece)
 }
 
 proof fn lone_frame_is_delivered(line: search.Line, hops: Int, payload: [u8]) {
