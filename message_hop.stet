@@ -1,0 +1,67 @@
+// The tuned hop, which `relay` and `frame.relay` share.
+
+part of message
+
+// Relays a message of `size` bytes, of which `bytes` may be just the start.
+internal inline fn relay_header(edit bytes: [u8], size: Size) fails RelayError {
+  proved require bytes.size <= size
+  claim succeeds == (bytes.size >= header_size and (old bytes).load_be16(checksum_size) < max_hops)
+  claim (fails :too_short) == (bytes.size < header_size)
+  claim if succeeds {
+    is_hop(old bytes, bytes, size) and bytes[header_size..] == (old bytes)[header_size..]
+  } else {
+    bytes == old bytes
+  }
+
+  // Nearly always, only the hop count's last byte goes up. That adds 1 to the first sum, and 1 to
+  // the second for each byte from there to the end.
+  if bytes.size >= header_size {
+    last_hop_byte = bytes[header_size - 1]
+    stored_high = bytes.load_be32(0)
+    high = stored_high + (size - (header_size - 1))
+    low = bytes.load_be32(4)
+
+    // The stored sum has to be a real one. Testing `high` first nearly always settles that too.
+    if last_hop_byte < 255 and low < modulus - 1 and (high < modulus or stored_high < modulus) {
+      spec stored = Checksum { low: Sum(low), high: Sum(stored_high) }
+      prove Checksum.from_bits(bytes.load_be64(0)) == stored
+      bytes.store_be32(0, u32(if high < modulus { high } else { high % modulus }))
+      bytes.store_be32(4, low + 1)
+      bytes[header_size - 1] = last_hop_byte + 1
+
+      // The stores have made just the change that a hop makes.
+      prove Checksum.from_bits(bytes.load_be64(0)) == laws.raised(stored, size - (header_size - 1))
+      return
+    }
+  }
+
+  relay_by_patching(edit bytes, size)
+}
+
+// Does what `relay_header` does, for any header.
+fn relay_by_patching(edit bytes: [u8], size: Size) fails RelayError {
+  proved require bytes.size <= size
+  claim succeeds == (bytes.size >= header_size and (old bytes).load_be16(checksum_size) < max_hops)
+  claim (fails :too_short) == (bytes.size < header_size)
+  claim if succeeds {
+    is_hop(old bytes, bytes, size) and bytes[header_size..] == (old bytes)[header_size..]
+  } else {
+    bytes == old bytes
+  }
+
+  claim never panics
+  claim never allocates
+
+  if bytes.size < header_size { fail :too_short }
+  hops = bytes.load_be16(checksum_size)
+  if hops == max_hops { fail :too_many_hops }
+
+  stored = Checksum.from_bits(bytes.load_be64(0))
+  bytes.store_be16(checksum_size, hops + 1)
+
+  // A stored number that no message could have is left as it is, and so goes on failing.
+  checksum = stored else return
+  patched =
+    plain_patch.corrected(checksum, hops.be_bytes(), (hops + 1).be_bytes(), size - header_size)
+  bytes.store_be64(0, patched.bits())
+}
