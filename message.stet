@@ -84,8 +84,7 @@ pub fn open(bytes: [u8]) -> Contents fails OpenError {
 pub inline fn relay(edit bytes: [u8]) fails RelayError {
   claim is_intact(bytes) == is_intact(old bytes)
   claim if succeeds { is_hop(old bytes, bytes, bytes.size) }
-  claim succeeds == (bytes.size >= header_size and (old bytes).load_be16(checksum_size) < max_hops)
-  claim (fails :too_short) == (bytes.size < header_size)
+  claim if hop_refusal(old bytes) is some(reason) { fails reason } else { succeeds }
   claim if succeeds {
     bytes.load_be16(checksum_size) == (old bytes).load_be16(checksum_size) + 1
       and bytes[header_size..] == (old bytes)[header_size..]
@@ -108,9 +107,7 @@ pub inline fn relay(edit bytes: [u8]) fails RelayError {
 // on from the stored checksum, so a damaged message still fails.
 pub fn relay_with_tag(edit bytes: List<u8>, tag: [u8]) fails RelayError {
   claim is_intact(bytes) == is_intact(old bytes)
-  claim succeeds
-    == ((old bytes).size >= header_size and (old bytes).load_be16(checksum_size) < max_hops)
-  claim (fails :too_short) == ((old bytes).size < header_size)
+  claim if hop_refusal(old bytes) is some(reason) { fails reason } else { succeeds }
   claim if succeeds {
     bytes.size == (old bytes).size + tag.size
       and bytes.load_be16(checksum_size) == (old bytes).load_be16(checksum_size) + 1

@@ -5,8 +5,7 @@ part of message
 // Relays a message of `size` bytes, of which `bytes` may be just the start.
 internal inline fn relay_header(edit bytes: [u8], size: Size) fails RelayError {
   proved require bytes.size <= size
-  claim succeeds == (bytes.size >= header_size and (old bytes).load_be16(checksum_size) < max_hops)
-  claim (fails :too_short) == (bytes.size < header_size)
+  claim if hop_refusal(old bytes) is some(reason) { fails reason } else { succeeds }
   claim if succeeds {
     is_hop(old bytes, bytes, size) and bytes[header_size..] == (old bytes)[header_size..]
   } else {
@@ -41,8 +40,7 @@ internal inline fn relay_header(edit bytes: [u8], size: Size) fails RelayError {
 // Does what `relay_header` does, for any header.
 fn relay_by_patching(edit bytes: [u8], size: Size) fails RelayError {
   proved require bytes.size <= size
-  claim succeeds == (bytes.size >= header_size and (old bytes).load_be16(checksum_size) < max_hops)
-  claim (fails :too_short) == (bytes.size < header_size)
+  claim if hop_refusal(old bytes) is some(reason) { fails reason } else { succeeds }
   claim if succeeds {
     is_hop(old bytes, bytes, size) and bytes[header_size..] == (old bytes)[header_size..]
   } else {

@@ -2,6 +2,12 @@
 
 part of message
 
+// Why a relay refuses these bytes, or none if it doesn't.
+spec fn hop_refusal(bytes: [u8]) -> RelayError? {
+  if bytes.size < header_size { return :too_short }
+  if bytes.load_be16(checksum_size) < max_hops { none } else { :too_many_hops }
+}
+
 // A hop where the count doesn't carry, the first sum doesn't wrap and the second is a real one.
 spec fn is_ordinary_hop(bytes: [u8]) -> Bool {
   bytes.size >= header_size
