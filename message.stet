@@ -80,7 +80,8 @@ pub fn open(bytes: [u8]) -> Contents fails OpenError {
 }
 
 // Raises the hop count and corrects the checksum, without reading the payload. So it passes on a
-// damaged message too, which `open` still refuses.
+// damaged message too, which `open` still refuses. It refuses only a message that has no whole
+// header or has made `max_hops` hops.
 pub inline fn relay(edit bytes: [u8]) fails RelayError {
   claim is_intact(bytes) == is_intact(old bytes)
   claim if succeeds { is_hop(old bytes, bytes, bytes.size) }
@@ -92,7 +93,7 @@ pub inline fn relay(edit bytes: [u8]) fails RelayError {
     bytes == old bytes
   }
 
-  // However large the payload is, no more hops take the long way.
+  // An ordinary hop takes the fast path, however large the payload is.
   claim if is_ordinary_hop(old bytes) { relay_by_patching never called }
   claim terminates
   claim never panics

@@ -71,7 +71,7 @@ test "a stored sum that's too large by just the modulus isn't mended by a relay"
 }
 
 // Each sum is on either side of where this hop takes it to the modulus, or is too large to be real.
-test "the short way through a relay agrees with patching, at each of its limits" {
+test "a relay's fast path agrees with its slow path, at each of its limits" {
   var bytes = seal(List.filled(each(0, 300), u8(7)))
   added = bytes.size - (header_size - 1)
   bytes.store_be32(0, u32(each(0, modulus - added - 1, modulus - added, modulus - 1, modulus)))

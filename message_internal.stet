@@ -8,6 +8,8 @@ internal inline fn seal_after(hops: u16, payload: [u8]) -> List<u8> {
   claim result.load_be16(checksum_size) == hops and result[header_size..] == payload
   claim is_intact(result)
 
+  // The plain version is only slow on many bytes. The hop count has two, and for `seal` they're
+  // constants, so the tuned one is kept for the payload.
   checksum = plain.sum(hops.be_bytes()).extended(payload)
   var bytes = List<u8>()
   bytes.reserve_exact(header_size + payload.size)

@@ -8,7 +8,8 @@ spec fn hop_refusal(bytes: [u8]) -> RelayError? {
   if bytes.load_be16(checksum_size) < max_hops { none } else { :too_many_hops }
 }
 
-// A hop where the count doesn't carry, the first sum doesn't wrap and the second is a real one.
+// A hop that has to take the fast path: the count's last byte doesn't carry, the first sum doesn't
+// wrap and both stored sums are real ones.
 spec fn is_ordinary_hop(bytes: [u8]) -> Bool {
   bytes.size >= header_size
     and bytes.load_be16(checksum_size) % 256 < 255

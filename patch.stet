@@ -43,7 +43,7 @@ pub inline fn corrected(
   claim is_corrected(start, result, old_bytes, new_bytes, following)
   claim same as plain_patch.corrected
 
-  // A short field takes no loop, however many bytes follow it.
+  // A short field takes the fast path, which has no loop, however many bytes follow it.
   claim if 1 <= old_bytes.size <= 16 { corrected_in_stretches never called }
 
   if 1 <= old_bytes.size <= max_short {

@@ -64,7 +64,7 @@ pub inline fn Checksum.patched(
     message_size - at - old_bytes.size,
   )
 
-  // Every field goes to patch.stet, whose claim keeps a short one on the short way.
+  // Every field goes to patch.stet, whose claim keeps a short one on the fast path.
   claim patch.corrected returned result
   claim terminates
   claim never panics
