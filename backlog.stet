@@ -110,7 +110,8 @@ fn without_front(whole: Checksum, front: Checksum, size: Size) -> Checksum {
 }
 
 proof fn sum_extends(bytes: [u8], at: Size, end: Size, front: Checksum) {
-  require at <= end <= bytes.size <= 1 << 48, is_sum(front, bytes[..at])
+  // `extended` is real code, so it can only be given as many bytes as a real list could hold.
+  require at <= end <= bytes.size <= Size.max_items(), is_sum(front, bytes[..at])
   claim is_sum(front.extended(bytes[at..end]), bytes[..end])
 
   plain.weighted_join(bytes[..at], bytes[at..end])

@@ -16,7 +16,7 @@ part message_hop, message_internal, message_laws
 
 import ./plain
 import ./plain_patch
-import ./laws
+import ./checksum_laws
 import ./relaysum { Checksum, Sum, modulus }
 
 internal const checksum_size = 8
@@ -139,5 +139,5 @@ fn add_tag(edit bytes: List<u8>, tag: [u8]) {
   bytes.store_be64(0, stored.extended(tag).bits())
 
   spec covered = bytes[checksum_size..]
-  proof laws.extension_is_right_only_if_it_was(stored, covered, covered.size - tag.size)
+  proof checksum_laws.extension_is_right_only_if_it_was(stored, covered, covered.size - tag.size)
 }

@@ -37,7 +37,7 @@ internal inline fn relay_header(edit bytes: [u8], size: Size) fails RelayError {
       bytes[header_size - 1] = last_hop_byte + 1
 
       // The stores have made just the change that a hop makes.
-      prove Checksum.from_bits(bytes.load_be64(0)) == laws.raised(stored, size - (header_size - 1))
+      prove Checksum.from_bits(bytes.load_be64(0)) == raised(stored, size - (header_size - 1))
       return
     }
   }

@@ -17,6 +17,14 @@ spec fn is_ordinary_hop(bytes: [u8]) -> Bool {
     and stored.low + 1 < modulus
 }
 
+// A checksum once a byte has gone up by 1, where `distance` counts that byte and those after it.
+spec fn raised(checksum: Checksum, distance: Size) -> Checksum {
+  Checksum {
+    low: Sum((checksum.low + 1) % modulus),
+    high: Sum((checksum.high + distance) % modulus),
+  }
+}
+
 // Whether the header has changed as one hop changes it, in a message of `size` bytes.
 pub spec fn is_hop(before: [u8], after: [u8], size: Int) -> Bool {
   if before.size < header_size or after.size < header_size { return false }
@@ -37,11 +45,11 @@ pub spec fn is_hop(before: [u8], after: [u8], size: Int) -> Bool {
 // `frame.relay` may not see the payload, so a claim about the whole message needs to cite this.
 pub proof fn hop_is_intact_only_if_it_was(before: [u8], after: [u8]) {
   require is_hop(before, after, before.size), after[header_size..] == before[header_size..]
-  require before.size <= Size.max_items()  // An importer needs this, as laws.stet explains.
+  require before.size <= Size.max_items()  // An importer needs this, as checksum_laws.stet says.
   claim is_intact(after) == is_intact(before)
 
   stored = Checksum.from_bits(before.load_be64(0)) else return
   patched = Checksum.from_bits(after.load_be64(0)) else return
   (old_covered, covered) = (before[checksum_size..], after[checksum_size..])
-  laws.correction_is_right_only_if_it_was(stored, patched, old_covered, covered, 0, 2)
+  checksum_laws.correction_is_right_only_if_it_was(stored, patched, old_covered, covered, 0, 2)
 }

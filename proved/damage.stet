@@ -1,6 +1,6 @@
 // The damage that a message's check always notices.
 
-import ../laws
+import ../checksum_laws
 import ../message { checksum_size, is_intact }
 import ../relaysum { modulus }
 
@@ -19,7 +19,11 @@ pub proof fn swap_fails(bytes: [u8], first: Size, second: Size) {
   claim not is_intact(swapped)
 
   if first >= checksum_size {
-    laws.swap_is_noticed(bytes[checksum_size..], first - checksum_size, second - checksum_size)
+    checksum_laws.swap_is_noticed(
+      bytes[checksum_size..],
+      first - checksum_size,
+      second - checksum_size,
+    )
   } else if second < checksum_size {
     prove swapped.load_be64(0) != bytes.load_be64(0)
   } else {
@@ -41,13 +45,19 @@ pub proof fn two_changed_bytes_fail(bytes: [u8], first: Size, a: u8, second: Siz
 
   spec covered = bytes[checksum_size..]
   if first >= checksum_size {
-    laws.two_changed_bytes_are_noticed(covered, first - checksum_size, a, second - checksum_size, b)
+    checksum_laws.two_changed_bytes_are_noticed(
+      covered,
+      first - checksum_size,
+      a,
+      second - checksum_size,
+      b,
+    )
   } else if second < checksum_size {
     // The stored checksum changes, and the bytes that it covers don't.
     prove damaged.load_be64(0) != bytes.load_be64(0)
   } else {
     // Both sums change, and only one of the stored ones does.
     prove damaged[checksum_size..] == covered.with_item_at(second - checksum_size, b)
-    laws.changed_byte_moves_both_sums(covered, second - checksum_size, b)
+    checksum_laws.changed_byte_moves_both_sums(covered, second - checksum_size, b)
   }
 }

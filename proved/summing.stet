@@ -1,6 +1,6 @@
 // The rules for summing and patching.
 
-import ../laws
+import ../checksum_laws
 import ../plain
 import ../relaysum { Checksum, sum }
 
@@ -27,5 +27,5 @@ pub proof fn patch_is_right_only_if_it_was(
     == (stored == sum(before))
 
   patched = stored.patched(before[at..end], after[at..end], at, before.size)
-  laws.correction_is_right_only_if_it_was(stored, patched, before, after, at, end)
+  checksum_laws.correction_is_right_only_if_it_was(stored, patched, before, after, at, end)
 }

@@ -1,4 +1,4 @@
-// The package's laws. This file has no "pub module" line, so the package's users can't import it.
+// The checksum's laws. This file has no "pub module" line, so the package's users can't import it.
 //
 // The laws sum with plain.stet, which is the checksum's definition. proved/ states them again
 // for the functions that a caller uses.
@@ -8,7 +8,7 @@
 
 import ./plain { weighted }
 import ./plain_patch { is_corrected }
-import ./relaysum { Checksum, Sum, modulus }
+import ./relaysum { Checksum, modulus }
 
 // Correcting a message's checksum gives the changed message's, and correcting any other checksum
 // doesn't. The two messages are the same outside the field.
@@ -29,23 +29,6 @@ pub proof fn correction_is_right_only_if_it_was(
   plain.split_in_three(after, at, end)
 }
 
-// A checksum once a byte has gone up by 1, where `distance` counts that byte and those after it.
-pub spec fn raised(checksum: Checksum, distance: Size) -> Checksum {
-  Checksum {
-    low: Sum((checksum.low + 1) % modulus),
-    high: Sum((checksum.high + distance) % modulus),
-  }
-}
-
-// The same law, for the patch that a relay makes on most hops.
-pub proof fn raising_is_right_only_if_it_was(stored: Checksum, bytes: [u8], at: Size) {
-  require at < bytes.size <= Size.max_items(), bytes[at] < 255
-  claim (raised(stored, bytes.size - at) == plain.sum(bytes.with_item_at(at, bytes[at] + 1)))
-    == (stored == plain.sum(bytes))
-
-  weighted_with_item(bytes, at, bytes[at] + 1)
-}
-
 // The same law, for bytes that are added at the end.
 pub proof fn extension_is_right_only_if_it_was(stored: Checksum, bytes: [u8], cut: Size) {
   require cut <= bytes.size <= Size.max_items()
@@ -53,12 +36,6 @@ pub proof fn extension_is_right_only_if_it_was(stored: Checksum, bytes: [u8], cu
     == (stored == plain.sum(bytes[..cut]))
 
   plain.weighted_join(bytes[..cut], bytes[cut..])
-}
-
-// Damage to one byte always shows, in a message of any size.
-pub proof fn changed_byte_is_noticed(bytes: [u8], at: Size, wrong: u8) {
-  require at < bytes.size <= Size.max_items(), wrong != bytes[at]
-  claim plain.sum(bytes.with_item_at(at, wrong)) != plain.sum(bytes)
 }
 
 // Position matters: it shows when two different bytes change places, if they're less than the
