@@ -2,6 +2,8 @@
 
 pub module
 
+part search_lemmas
+
 import ./frame { has_good_lead }
 import ./message { is_intact }
 
@@ -90,26 +92,4 @@ pub spec fn passed_over(line: Line, at: Int) -> Int {
     :delivered(_, _) => passed_over(line, next(line, at))
     else => 1 + passed_over(line, next(line, at))
   }
-}
-
-// The search can go straight to the next C3.
-pub proof fn noise_is_passed_over(line: Line, at: Int, end: Int) {
-  require 0 <= at <= end <= line.stream.size, every i in at..end { line.stream[i] != 0xc3 }
-  decreases end - at
-  claim findings(line, at) == findings(line, end) and stop(line, at) == stop(line, end)
-  claim passed_over(line, at) == end - at + passed_over(line, end)
-
-  if at < end { noise_is_passed_over(line, at + 1, end) }
-}
-
-// Whether what's delivered, if anything, is small enough to be framed again.
-pub spec fn Verdict.fits_a_frame(self) -> Bool {
-  if self is :delivered(_, payload) { 10 + payload.size <= 4_294_967_291 } else { true }
-}
-
-pub proof fn deliveries_fit_a_frame(line: Line, at: Int) {
-  decreases max(line.stream.size - at, 0)
-  claim every finding in findings(line, at) { finding.verdict.fits_a_frame() }
-
-  if verdict(line, at) is not :unsettled { deliveries_fit_a_frame(line, next(line, at)) }
 }
