@@ -277,4 +277,4 @@ The proofs trust Stet's compiler, its standard library, and that a parallel loop
 - That search.stet is the search described above is tested, through the receiver, on known answers and against a separate model on generated streams.
 - A receiver's time is only measured. test/noisy_line.sh allows 20 s for each of the streams above. Its real memory, which includes spare capacity and the reports, was measured by hand.
 - A `LineRelay`'s time is only measured too, on the same streams. The script also fails if a frame's last hop takes 1.5 times as long as its first. No claim covers a relay's memory, which was measured by hand: it's a receiver's, and during a call its own reports and two more copies of one frame.
-- The largest frame takes about 17 GB of memory to try, so no script runs it. `stet build bench/line.stet -o tmp/line && tmp/line largest` does.
+- The largest frame takes about 17 GB of memory to try, so no script runs it. `stet build checks/noisy_line.stet -o tmp/noisy_line && tmp/noisy_line largest` does.

@@ -4,5 +4,5 @@ set -e
 
 folder=$(mktemp -d)
 trap 'rm -rf "$folder"' EXIT
-stet build bench/line.stet -o "$folder/line"
-"$folder/line"
+stet build checks/noisy_line.stet -o "$folder/noisy_line"
+"$folder/noisy_line"

@@ -1,5 +1,6 @@
-// Checks and times frames at full size. Name `largest` to try the largest frame instead, which
-// takes about 17 GB of memory.
+// Checks and times a receiver and a `LineRelay` at full size. test/noisy_line.sh runs it.
+//
+// Name `largest` to try the largest frame instead, which takes about 17 GB of memory.
 
 import random
 import relaysum/frame
@@ -86,7 +87,7 @@ fn noise(size: Size) -> List<u8> {
   List.filled_by(size, _ => u8(rng.below(256)))
 }
 
-fn receive_frames(payload_size: Size) {
+fn check_frames(payload_size: Size) {
   framed = frame.wrap(message.seal(noise(payload_size)))
   per_block = (1 << 20).ceil_div(framed.size)
   repeats = gigabyte.ceil_div(per_block * framed.size)
@@ -94,18 +95,18 @@ fn receive_frames(payload_size: Size) {
   run(job, framed.repeat(per_block), repeats, Tally { delivered: per_block * repeats })
 }
 
-fn receive_noise() {
+fn check_noise() {
   block = noise(1 << 22)
   run("a gigabyte of noise", block, gigabyte / block.size, Tally { passed_over: gigabyte })
 }
 
-fn receive_single_bytes() {
+fn check_single_bytes() {
   framed = frame.wrap(message.seal(noise(limit - message.header_size)))
   run("a frame of ten megabytes, a byte at a time", framed, 1, Tally { delivered: 1 }, max_piece: 1)
 }
 
 // Each lead's message would cover the next 700,000 leads. Summing each afresh would take an hour.
-fn receive_bare_leads() {
+fn check_bare_leads() {
   lead = copy frame.wrap(List.filled(limit, u8(0)))[..frame.lead_size]
   count = 7_000_000
   expected = Tally { undelivered: count, passed_over: count * lead.size }
@@ -181,9 +182,9 @@ fn main() {
     return relay_largest_frame()
   }
 
-  for payload_size in [0, 1000, limit - message.header_size] { receive_frames(payload_size) }
-  receive_noise()
-  receive_single_bytes()
-  receive_bare_leads()
+  for payload_size in [0, 1000, limit - message.header_size] { check_frames(payload_size) }
+  check_noise()
+  check_single_bytes()
+  check_bare_leads()
   compare_hop_counts()
 }

@@ -1,4 +1,5 @@
 // Checks and times the package at full size: a gigabyte summed, and a hundred million patches.
+// test/full_size.sh runs it.
 
 import /deferred { max_run }
 import /message
