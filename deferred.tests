@@ -1,12 +1,7 @@
-import random
+import ./support/noise { noise }
 
 // Starting here, on bytes that are all 255, takes every sum as high as it can go.
 const largest = Checksum { low: modulus - 1, high: modulus - 1 }
-
-fn noise(size: Size, seed: Int) -> List<u8> {
-  var rng = random.new(seed)
-  List.filled_by(size, _ => u8(rng.below(256)))
-}
 
 test "every size up to a stretch and two rows agrees with the plain version" {
   size = rows.max_stretch + 128

@@ -1,7 +1,7 @@
-import random
 import sim
 import tasks
 import ./relaysum { sum }
+import ./support/noise { noise }
 
 test "a patch gives the checksum of the changed message" (
   front: List<u8>,
@@ -59,11 +59,6 @@ test "a field may reach the message's end, but not go past it" {
   expect is_refused(size, size, at: 5001 - size, message_size: 5000)
   expect is_refused(size + 1, size + 1, at: 0, message_size: size)
   expect is_refused(size, size, at: 1 << 56, message_size: 5000)
-}
-
-fn noise(size: Size, seed: Int) -> List<u8> {
-  var rng = random.new(seed)
-  List.filled_by(size, _ => u8(rng.below(256)))
 }
 
 // These take both sums past the modulus and below 0, by as much as a field of each size can.

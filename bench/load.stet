@@ -6,6 +6,7 @@
 import random
 import relaysum
 import relaysum/message
+import /support/noise { noise }
 
 const message_count = 10_000_000
 const on_the_way = 1000
@@ -29,12 +30,6 @@ data Payload { from: u16, size: u16 }
 
 // A part of the record, and where in the noise its new bytes are.
 data Field { at: u16, size: u16, from: u16 }
-
-fn noise(size: Size, seed: Int) -> List<u8> {
-  var rng = random.new(seed), bytes = List.filled(size, u8(0))
-  for at in 0..size - 3 by 4 { bytes.store_le32(at, u32(rng.below(1 << 32))) }
-  bytes
-}
 
 fn timed<T, E>(job: Str, work: fn() -> T fails E) -> T fails E {
   start = Clock.monotonic()

@@ -2,11 +2,11 @@
 //
 // Name `largest` to try the largest frame instead, which takes about 17 GB of memory.
 
-import random
 import relaysum/frame
 import relaysum/line_relay { LineRelay }
 import relaysum/message
 import relaysum/receiver { Receiver }
+import /support/noise { noise }
 
 const gigabyte = 1 << 30
 const piece_size = 64 * 1024
@@ -82,13 +82,8 @@ fn run(job: Str, block: [u8], repeats: Size, expected: Tally, max_piece: Size = 
   Console.print("{job}: received in {receiving}, and relayed in {relaying}")
 }
 
-fn noise(size: Size) -> List<u8> {
-  var rng = random.new(1)
-  List.filled_by(size, _ => u8(rng.below(256)))
-}
-
 fn check_frames(payload_size: Size) {
-  framed = frame.wrap(message.seal(noise(payload_size)))
+  framed = frame.wrap(message.seal(noise(payload_size, seed: 1)))
   per_block = (1 << 20).ceil_div(framed.size)
   repeats = gigabyte.ceil_div(per_block * framed.size)
   job = "a gigabyte of frames of {framed.size.with_commas()} bytes"
@@ -96,12 +91,12 @@ fn check_frames(payload_size: Size) {
 }
 
 fn check_noise() {
-  block = noise(1 << 22)
+  block = noise(1 << 22, seed: 1)
   run("a gigabyte of noise", block, gigabyte / block.size, Tally { passed_over: gigabyte })
 }
 
 fn check_single_bytes() {
-  framed = frame.wrap(message.seal(noise(limit - message.header_size)))
+  framed = frame.wrap(message.seal(noise(limit - message.header_size, seed: 1)))
   run("a frame of ten megabytes, a byte at a time", framed, 1, Tally { delivered: 1 }, max_piece: 1)
 }
 
