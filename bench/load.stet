@@ -7,6 +7,7 @@ import random
 import relaysum
 import relaysum/message
 import /support/noise { noise }
+import /support/timing { timed }
 
 const message_count = 10_000_000
 const on_the_way = 1000
@@ -30,13 +31,6 @@ data Payload { from: u16, size: u16 }
 
 // A part of the record, and where in the noise its new bytes are.
 data Field { at: u16, size: u16, from: u16 }
-
-fn timed<T, E>(job: Str, work: fn() -> T fails E) -> T fails E {
-  start = Clock.monotonic()
-  answer = work()
-  Log.line("{job}: {(Clock.monotonic() - start).ms()} ms")
-  answer
-}
 
 fn run_conveyor() {
   source = noise((1 << 16) + max_payload, 1)

@@ -6,31 +6,19 @@ import /message
 import /plain
 import /relaysum { Checksum, modulus }
 import /rows
+import /support/timing { check, compare_times, in_time }
 
 const gigabyte = 1 << 30
 const patch_count = 100_000_000
 
-// "In seconds", with room for a slow machine.
-const time_limit = 20s
-
-fn check(holds: Bool, rule: Str) {
-  if not holds { panic("this doesn't hold: {rule}") }
-}
-
-fn timed<T, E>(job: Str, work: fn() -> T fails E) -> T fails E {
-  start = Clock.monotonic()
-  answer = work()
-  elapsed = Clock.monotonic() - start
-  Console.print("{job}: {elapsed}")
-  check(elapsed < time_limit, "{job} takes less than {time_limit}")
-  answer
-}
+// How many times each of two sizes is timed, when they're compared.
+const turns = 300
 
 // From the largest sums, a run of 255s comes as close to overflow as anything can.
 fn sum_largest_bytes() {
   bytes = List.filled(gigabyte, u8(255))
   largest = Checksum { low: modulus - 1, high: modulus - 1 }
-  fast = timed("summing a gigabyte of 255s", () => largest.extended(bytes))
+  fast = in_time("summing a gigabyte of 255s", () => largest.extended(bytes))
   check(fast == plain.extended(largest, bytes), "a gigabyte of 255s has the plain sums")
   check(relaysum.sum(bytes) == relaysum.empty.extended(bytes), "the cores agree with one thread")
 
@@ -65,10 +53,10 @@ fn sum_and_patch_every_size() {
 // Rewrites four-byte fields all over the message, and then sums it afresh.
 fn sum_and_patch_varied_bytes() {
   var bytes = varied_bytes(gigabyte)
-  var checksum = timed("summing a gigabyte of varied bytes", () => relaysum.sum(bytes))
+  var checksum = in_time("summing a gigabyte of varied bytes", () => relaysum.sum(bytes))
   check(checksum == plain.sum(bytes), "a gigabyte of varied bytes has the plain sums")
 
-  timed("a hundred million patches to a gigabyte", () => {
+  in_time("a hundred million patches to a gigabyte", () => {
     for i in 0..patch_count {
       at = i * 10
       field = u32(i).be_bytes()
@@ -85,7 +73,7 @@ fn relay_many_times(payload_size: Size) {
   hops_per_trip = 50_000
   var bytes = message.seal(varied_bytes(payload_size))
   header = copy bytes[..message.header_size]
-  timed("a hundred million hops with a payload of {payload_size.with_commas()} bytes", () => {
+  in_time("a hundred million hops with a payload of {payload_size.with_commas()} bytes", () => {
     for _ in 0..patch_count / hops_per_trip {
       bytes[..message.header_size].copy_from(header)
       for _ in 0..hops_per_trip { message.relay(edit bytes) }
@@ -99,7 +87,7 @@ fn relay_many_times(payload_size: Size) {
 fn add_long_tag() {
   tag = List.filled(gigabyte, u8(255))
   var bytes = message.seal("hi")
-  timed("adding a tag of a gigabyte", () => message.relay_with_tag(edit bytes, tag))
+  in_time("adding a tag of a gigabyte", () => message.relay_with_tag(edit bytes, tag))
   check(message.open(bytes).payload[2..] == tag, "a tag of a gigabyte arrives")
 }
 
@@ -108,7 +96,7 @@ fn tag_on_every_hop() {
   tag_size = 1000
   whole = varied_bytes(gigabyte + message.max_hops * tag_size)
   var bytes = message.seal(whole[..gigabyte])
-  timed("65,535 tags of a kilobyte on a gigabyte", () => {
+  in_time("65,535 tags of a kilobyte on a gigabyte", () => {
     for tag in whole[gigabyte..].chunks(tag_size) { message.relay_with_tag(edit bytes, tag) }
   })
 
@@ -116,26 +104,11 @@ fn tag_on_every_hop() {
   check(contents.hops == message.max_hops and contents.payload == whole, "every tag arrives")
 }
 
-// Times the two sizes by turns, and compares each one's best, so that a busy machine can't fail it.
-fn compare_sizes<E>(job: Str, small: Size, large: Size, work: fn(Size) fails E) fails E {
-  var best = [time_limit, time_limit]
-  for _ in 0..300 {
-    for i, size in [small, large] {
-      start = Clock.monotonic()
-      work(size)
-      best[i] = min(best[i], Clock.monotonic() - start)
-    }
-  }
-
-  Console.print("{job}: {best[0]} in {small} bytes, and {best[1]} in {large.with_commas()}")
-  check(best[1] * 2 < best[0] * 3, "{job} take less than 1.5 times as long in a large message")
-}
-
 // A relay doesn't look for damage, so any bytes will do after a real header.
 fn hops_cost_the_same() {
   var bytes = List.filled(gigabyte, u8(0))
   header = message.seal("")
-  compare_sizes("50,000 hops", 32, gigabyte, size => {
+  compare_times("50,000 hops", 32, gigabyte, "bytes", turns, size => {
     bytes[..message.header_size].copy_from(header)
     for _ in 0..50_000 { message.relay(edit bytes[..size]) }
   })
@@ -145,7 +118,7 @@ fn hops_cost_the_same() {
 fn tags_cost_the_same() {
   var small = List.filled(32, u8(0)), large = List.filled(gigabyte, u8(0))
   header = message.seal("")
-  compare_sizes("50,000 tags", 32, gigabyte, size => {
+  compare_times("50,000 tags", 32, gigabyte, "bytes", turns, size => {
     edit bytes = if size == gigabyte { large } else { small }
     bytes.truncate(size)
     bytes[..message.header_size].copy_from(header)
@@ -160,7 +133,7 @@ fn patches_cost_the_same() {
   var checksum = relaysum.empty
   for field_size in [2, 8, 100] {
     for large in [gigabyte, 1 << 56] {
-      compare_sizes("20,000 patches of {field_size} bytes", 1024, large, size => {
+      compare_times("20,000 patches of {field_size} bytes", 1024, large, "bytes", turns, size => {
         for i in 0..20_000 {
           at = i % 512
           old_bytes = bytes[at..at + field_size]

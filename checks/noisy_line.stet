@@ -7,13 +7,11 @@ import relaysum/line_relay { LineRelay }
 import relaysum/message
 import relaysum/receiver { Receiver }
 import /support/noise { noise }
+import /support/timing { check, check_time_limit, compare_times, timed }
 
 const gigabyte = 1 << 30
 const piece_size = 64 * 1024
 const limit = 10_000_000
-
-// "In seconds", with room for a slow machine.
-const time_limit = 20s
 
 data Tally { delivered: Int = 0, undelivered: Int = 0, passed_over: Int = 0 }
 
@@ -49,37 +47,32 @@ LineRelay is Station {
   }
 }
 
-fn check(holds: Bool, rule: Str) {
-  if not holds { panic("this doesn't hold: {rule}") }
-}
-
-// Gives a station `block` over and over, and then lets the line go quiet.
-fn timed<T: Station>(
+// Gives a station `block` over and over, and then lets the line go quiet. The time limit is checked
+// on the way too, so that a station that has all but hung doesn't hold up the script.
+fn feed<T: Station>(
   take station: T,
   job: Str,
   block: [u8],
   repeats: Size,
   expected: Tally,
   max_piece: Size = piece_size,
-) -> Duration {
+) {
   start = Clock.monotonic()
   var tally = Tally {}
   for _ in 0..repeats {
     for piece in block.chunks(max_piece) { station.tally_piece(piece, edit tally) }
-    check(Clock.monotonic() - start < time_limit, "{job} takes less than {time_limit}")
+    check_time_limit(job, start)
   }
 
   station.tally_rest(edit tally)
-  elapsed = Clock.monotonic() - start
-  check(elapsed < time_limit, "{job} takes less than {time_limit}")
+  check_time_limit(job, start)
   check(tally == expected, "{job} gives {expected}, and not {tally}")
-  elapsed
 }
 
-fn run(job: Str, block: [u8], repeats: Size, expected: Tally, max_piece: Size = piece_size) {
-  receiving = timed(Receiver.new(limit), "receiving {job}", block, repeats, expected, max_piece)
-  relaying = timed(LineRelay.new(limit), "relaying {job}", block, repeats, expected, max_piece)
-  Console.print("{job}: received in {receiving}, and relayed in {relaying}")
+fn feed_both(job: Str, block: [u8], repeats: Size, expected: Tally, max_piece: Size = piece_size) {
+  (receiving, relaying) = ("receiving {job}", "relaying {job}")
+  timed(receiving, () => feed(Receiver.new(limit), receiving, block, repeats, expected, max_piece))
+  timed(relaying, () => feed(LineRelay.new(limit), relaying, block, repeats, expected, max_piece))
 }
 
 fn check_frames(payload_size: Size) {
@@ -87,46 +80,44 @@ fn check_frames(payload_size: Size) {
   per_block = (1 << 20).ceil_div(framed.size)
   repeats = gigabyte.ceil_div(per_block * framed.size)
   job = "a gigabyte of frames of {framed.size.with_commas()} bytes"
-  run(job, framed.repeat(per_block), repeats, Tally { delivered: per_block * repeats })
+  feed_both(job, framed.repeat(per_block), repeats, Tally { delivered: per_block * repeats })
 }
 
 fn check_noise() {
   block = noise(1 << 22, seed: 1)
-  run("a gigabyte of noise", block, gigabyte / block.size, Tally { passed_over: gigabyte })
+  feed_both("a gigabyte of noise", block, gigabyte / block.size, Tally { passed_over: gigabyte })
 }
 
 fn check_single_bytes() {
   framed = frame.wrap(message.seal(noise(limit - message.header_size, seed: 1)))
-  run("a frame of ten megabytes, a byte at a time", framed, 1, Tally { delivered: 1 }, max_piece: 1)
+  job = "a frame of ten megabytes, a byte at a time"
+  feed_both(job, framed, 1, Tally { delivered: 1 }, max_piece: 1)
 }
 
 // Each lead's message would cover the next 700,000 leads. Summing each afresh would take an hour.
 fn check_bare_leads() {
   lead = copy frame.wrap(List.filled(limit, u8(0)))[..frame.lead_size]
   count = 7_000_000
+  job = "seven million leads whose messages were lost"
   expected = Tally { undelivered: count, passed_over: count * lead.size }
-  run("seven million leads whose messages were lost", lead.repeat(1000), count / 1000, expected)
+  feed_both(job, lead.repeat(1000), count / 1000, expected)
 }
 
-fn relay_time(hops: Size) -> Duration {
+fn thousand_frames_after(hops: Size) -> List<u8> {
   var bytes = message.seal("")
   for _ in 0..hops { message.relay(edit bytes) }
-  job = "relaying 100,000 frames with {hops.with_commas()} hops"
-  timed(LineRelay.new(limit), job, frame.wrap(bytes).repeat(1000), 100, Tally {
-    delivered: 100_000,
-  })
+  frame.wrap(bytes).repeat(1000)
 }
 
-// The two take turns and the best times count, so that other work on the machine can't fail it.
-fn compare_hop_counts() {
-  var first_hop = time_limit, last_hop = time_limit
-  for _ in 0..15 {
-    first_hop = min(first_hop, relay_time(0))
-    last_hop = min(last_hop, relay_time(message.max_hops - 1))
-  }
-
-  Console.print("relaying 100,000 frames: {first_hop} on the first hop, and {last_hop} on the last")
-  check(last_hop < first_hop * 3 / 2, "a relay's time doesn't grow with the hop count")
+// Compares the time of a frame's first hop with that of its last.
+fn check_hop_counts() {
+  most_hops = message.max_hops - 1
+  (fresh, worn) = (thousand_frames_after(0), thousand_frames_after(most_hops))
+  job = "100,000 relayed frames"
+  compare_times(job, 0, most_hops, "hops", turns: 15, work: hops => {
+    block = if hops == 0 { fresh } else { worn }
+    feed(LineRelay.new(limit), job, block, 100, Tally { delivered: 100_000 })
+  })
 }
 
 fn largest_frame() -> List<u8> {
@@ -139,13 +130,13 @@ fn largest_frame() -> List<u8> {
 }
 
 fn receive_largest_frame() {
-  var framed = largest_frame(), line = Receiver.new(frame.max_message_size)
+  var framed = largest_frame(), receiver = Receiver.new(frame.max_message_size)
   size = framed.size - frame.head_size
   for _ in 0..300 {
     check(frame.relay(edit framed) == size, "a relay returns the payload's size")
   }
 
-  reports = line.receive(framed)
+  reports = receiver.receive(framed)
   check(
     reports.size == 1 and reports[0].outcome is :delivered(300, payload) and payload.size == size,
     "the largest frame is delivered",
@@ -181,5 +172,5 @@ fn main() {
   check_noise()
   check_single_bytes()
   check_bare_leads()
-  compare_hop_counts()
+  check_hop_counts()
 }
