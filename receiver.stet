@@ -3,7 +3,7 @@
 pub module
 
 import ./backlog { Backlog }
-import ./frame { lead_size }
+import ./frame { MessageSize, lead_size }
 import ./message
 import ./search { Finding, Line, Verdict }
 
@@ -129,44 +129,50 @@ inline fn Receiver.step(edit self, is_quiet: Bool, edit reports: List<Report>) -
   claim @passed_over + search.passed_over(line, @offset)
     == old @passed_over + search.passed_over(line, old @offset)
 
-  held = @backlog.bytes().size
-  noise = @backlog.bytes().find_or_end(frame.first_byte)
+  noise = @noise_size()
   if noise > 0 {
     proof search.noise_is_passed_over(line, @offset, @offset + noise)
     @pass_over(noise)
     return true
   }
 
-  if held == 0 or (held < lead_size and not is_quiet) { return false }
+  if @is_waiting_for_lead(is_quiet) { return false }
   size = frame.message_size(@backlog.bytes()) else {
     @pass_over(1)
     return true
   }
 
-  end = lead_size + size
-  outcome: Outcome = if size > @limit {
-    :too_large
-  } else if held >= end {
-    opened(edit @backlog, end)
-  } else if is_quiet {
-    :cut_short
-  } else {
-    return false
-  }
-
-  // An undelivered frame may have lost bytes, so the next one could start anywhere inside it.
-  offset = @offset
-  if outcome is :delivered(_, _) { @advance(end) } else { @pass_over(1) }
-  reports.push(Report { offset, outcome })
+  outcome = @outcome(size, is_quiet) else return false
+  reports.push(@move_on(size, outcome))
   true
 }
 
-// Checks the message of the frame that the backlog starts with, which ends at `end`.
-fn opened(edit held: Backlog, end: Size) -> Outcome {
-  require frame.head_size <= end <= held.bytes().size
-  claim held.bytes() == (old held).bytes() and held.stored() == (old held).stored()
+// How many bytes come before the next C3.
+inline fn Receiver.noise_size(self) -> Size { @backlog.bytes().find_or_end(frame.first_byte) }
 
-  spec bytes = (old held).bytes()[14..end]
+// Whether too few bytes have come to judge a lead. On a quiet line, part of one is just a bad one.
+inline fn Receiver.is_waiting_for_lead(self, is_quiet: Bool) -> Bool {
+  @backlog.bytes().size < lead_size and (not is_quiet or @backlog.bytes().is_empty())
+}
+
+// What becomes of the frame that the backlog starts with, given the size in its lead. Returns none
+// if that has to wait for more bytes.
+inline fn Receiver.outcome(edit self, size: MessageSize, is_quiet: Bool) -> Outcome? {
+  spec verdict = search.verdict((old self).line([], is_quiet), old @offset)
+  proved require frame.message_size(@backlog.bytes()) == size
+  claim if result is some(outcome) { outcome.verdict() == verdict } else { verdict is :unsettled }
+
+  if size > @limit { return :too_large }
+  if @backlog.bytes().size >= lead_size + size { return opened(edit @backlog, lead_size + size) }
+  if is_quiet { :cut_short } else { none }
+}
+
+// Checks the message of the frame that the backlog starts with, which ends at `end`.
+fn opened(edit backlog: Backlog, end: Size) -> Outcome {
+  require frame.head_size <= end <= backlog.bytes().size
+  claim backlog.bytes() == (old backlog).bytes() and backlog.stored() == (old backlog).stored()
+
+  spec bytes = (old backlog).bytes()[14..end]
   claim result.verdict()
     == if message.is_intact(bytes) {
       Verdict.delivered(bytes.load_be16(8), bytes[10..])
@@ -174,9 +180,21 @@ fn opened(edit held: Backlog, end: Size) -> Outcome {
       Verdict.damaged
     }
 
-  checksum = held.sum(lead_size + message.checksum_size, end)
-  contents = message.open_summed(held.bytes()[lead_size..end], checksum) catch _ { return :damaged }
+  checksum = backlog.sum(lead_size + message.checksum_size, end)
+  contents = message.open_summed(backlog.bytes()[lead_size..end], checksum) catch _ {
+    return :damaged
+  }
+
   :delivered(contents.hops, contents.payload)
+}
+
+// Moves to where the search goes on after that frame, and returns the frame's report.
+inline fn Receiver.move_on(edit self, size: MessageSize, take outcome: Outcome) -> Report {
+  offset = @offset
+
+  // An undelivered frame may have lost bytes, so the next one could start anywhere inside it.
+  if outcome is :delivered(_, _) { @advance(lead_size + size) } else { @pass_over(1) }
+  Report { offset, outcome }
 }
 
 fn Receiver.pass_over(edit self, count: Size) {
