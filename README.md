@@ -55,10 +55,10 @@ fn main() {
   var bytes = frame.wrap(message.seal("belt 4: 310 t/h"))
   _ = frame.relay(edit bytes[..frame.head_size])  // This needs only the first 24 bytes.
 
-  var line = Receiver.new(limit: 1000)
-  var reports = line.receive(bytes[..30])  // The rest of this copy is lost.
-  reports.append(line.receive(bytes))
-  reports.append(line.quiet())
+  var receiver = Receiver.new(limit: 1000)
+  var reports = receiver.receive(bytes[..30])  // The rest of this copy is lost.
+  reports.append(receiver.receive(bytes))
+  reports.append(receiver.quiet())
 
   // The first copy is damaged, and the second is delivered at 30.
   for report in reports {
@@ -79,9 +79,9 @@ A frame is a lead of 14 bytes and then the message. The lead is C3 5A, the messa
 | `frame.wrap(bytes)` | Returns a message's frame, without checking the message. It fails with `:too_short` or `:too_large`. |
 | `frame.relay(edit bytes)` | Is only for a frame whose bounds are known (see below). It relays the frame by its first 24 bytes, and returns the payload's size, which is how many bytes follow them. It fails with `:too_short`, `:bad_lead` or `:too_many_hops`, in that order, and then changes nothing. |
 | `Receiver.new(limit)` | Returns a receiver that accepts messages of up to `limit` bytes, counting their 10-byte header. |
-| `line.receive(piece)` | Takes the stream's next bytes, and returns the reports that they settle. |
-| `line.quiet()` | Says that the line has gone quiet. It finishes the search, returns the remaining reports and keeps no bytes. Offsets go on counting. |
-| `line.passed_over` | How many bytes have been passed over. When the line is quiet, that's every byte that wasn't in a delivered frame. |
+| `receiver.receive(piece)` | Takes the stream's next bytes, and returns the reports that they settle. |
+| `receiver.quiet()` | Says that the line has gone quiet. It finishes the search, returns the remaining reports and keeps no bytes. Offsets go on counting. |
+| `receiver.passed_over` | How many bytes have been passed over. When the line is quiet, that's every byte that wasn't in a delivered frame. |
 
 A receiver passes over bytes until a good lead starts. Each report has that `offset` in the stream, counted from 0, and an `outcome`. They come in order of offset, each as soon as it and all earlier ones are settled.
 
@@ -133,8 +133,8 @@ fn main() {
   }
 
   // This prints "stop belt 2, after 1 hop".
-  var line = Receiver.new(limit: 1000)
-  for report in line.receive(sent) {
+  var receiver = Receiver.new(limit: 1000)
+  for report in receiver.receive(sent) {
     if report.outcome is :delivered(hops, payload) {
       Console.print("{payload.utf8_lossy()}, after {hops} hop")
     }

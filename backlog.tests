@@ -3,16 +3,16 @@ import ./plain
 test "a range has its plain sums on each side of a mark, before and after the bytes are moved" {
   bytes = List.filled_by(1500, i => u8.wrap(i * i / 7))
   dropped = each(0, 1, 700, 1024)
-  var held = Backlog.new()
-  held.add(bytes)
-  expect held.sum(0, 1500) == plain.sum(bytes)
+  var backlog = Backlog.new()
+  backlog.add(bytes)
+  expect backlog.sum(0, 1500) == plain.sum(bytes)
 
-  held.drop(dropped)
-  held.add(bytes)
+  backlog.drop(dropped)
+  backlog.add(bytes)
   expected = concat([bytes[dropped..], bytes])
-  expect held.bytes() == expected
+  expect backlog.bytes() == expected
   (at, end) = (each(0, 255, 256, 257), each(257, 511, 512, 513, expected.size))
-  expect held.sum(at, end) == plain.sum(expected[at..end])
+  expect backlog.sum(at, end) == plain.sum(expected[at..end])
 }
 
 test "a front can be taken off whatever its sums are" (front: Checksum, back: List<u8>) {
@@ -21,12 +21,12 @@ test "a front can be taken off whatever its sums are" (front: Checksum, back: Li
 
 test "dropped bytes don't pile up, even if the backlog is never empty" {
   piece = List.filled(300, u8(7))
-  var held = Backlog.new()
-  held.add(piece)
+  var backlog = Backlog.new()
+  backlog.add(piece)
   for _ in 0..100 {
-    held.add(piece)
-    _ = held.sum(0, 600)
-    held.drop(300)
-    expect held.buffer.size <= 900 and held.marks.size <= 4
+    backlog.add(piece)
+    _ = backlog.sum(0, 600)
+    backlog.drop(300)
+    expect backlog.buffer.size <= 900 and backlog.marks.size <= 4
   }
 }

@@ -29,7 +29,7 @@ fn sent(reports: [Report]) -> List<u8> {
 
 test "a frame's hops are all counted, though the one before it lost a byte" {
   piece_size = each(1, 1000)
-  var stream = concat([belt[..38], stop]), line = Receiver.new(1000)
+  var stream = concat([belt[..38], stop]), receiver = Receiver.new(1000)
   for number in 1..=48 {
     reports = relay_all(stream.chunks(piece_size).list())
     if number == 1 {
@@ -40,7 +40,7 @@ test "a frame's hops are all counted, though the one before it lost a byte" {
   }
 
   expect stream == stop_after("c35a000000150000066f0000013300001bd0000004100030")
-  expect line.receive(stream)
+  expect receiver.receive(stream)
     == [receiver.Report { offset: 0, outcome: :delivered(48, "stop belt 2".bytes) }]
 }
 
@@ -112,8 +112,8 @@ test "a frame with a damaged lead shows only in the count of bytes passed over" 
 
 // The hop count and payload of each frame that a receiver delivers.
 fn deliveries(stream: [u8]) -> List<(Int, List<u8>)> {
-  var line = Receiver.new(1000), delivered = List<(Int, List<u8>)>()
-  for report in line.receive(stream) + line.quiet() {
+  var receiver = Receiver.new(1000), delivered = List<(Int, List<u8>)>()
+  for report in receiver.receive(stream) + receiver.quiet() {
     if report.outcome is :delivered(hops, payload) { delivered.push((hops, payload)) }
   }
 
@@ -143,13 +143,13 @@ fn model(stream: [u8], report: receiver.Report) -> Outcome {
 test "a relay keeps in step with a receiver after every call" (events: Events, calls: List<Call>) {
   stream = stream_of(events)
   limit = each(15, 400, 100_000)
-  var relay = LineRelay.new(limit), line = Receiver.new(limit), end = 0
+  var relay = LineRelay.new(limit), receiver = Receiver.new(limit), end = 0
   for call in calls + [:receive_rest, :quiet] {
     piece = call.piece(stream[end..])
     end += piece.size
     reports = if call is :quiet { relay.quiet() } else { relay.receive(piece) }
-    received = if call is :quiet { line.quiet() } else { line.receive(piece) }
+    received = if call is :quiet { receiver.quiet() } else { receiver.receive(piece) }
     expect reports == received.map(report => at(report.offset, model(stream, report)))
-    expect relay.receiver.passed_over == line.passed_over
+    expect relay.receiver.passed_over == receiver.passed_over
   }
 }

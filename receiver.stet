@@ -31,7 +31,7 @@ pub type Receiver {
 
 pub spec fn Receiver.position(self) -> Int { @offset }
 
-// The line once `more` has come too.
+// The line that this receiver reads, once `more` has come too.
 pub spec fn Receiver.line(self, more: [u8], is_quiet: Bool) -> Line {
   Line { stream: @stream + more, limit: @limit, is_quiet }
 }

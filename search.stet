@@ -7,7 +7,8 @@ part search_lemmas
 import ./frame { has_good_lead }
 import ./message { is_intact }
 
-// Every byte that has come so far, the receiver's limit, and whether the line has now gone quiet.
+// The line as a receiver sees it: every byte that has come so far, the receiver's limit, and
+// whether the line has now gone quiet.
 pub spec data Line { stream: List<u8>, limit: Int, is_quiet: Bool }
 
 // What the search makes of one offset. A delivered frame has its hop count and its payload.

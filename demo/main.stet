@@ -67,10 +67,10 @@ fn send_over_noisy_line() {
     Console.print("framed   {payload}, and the line lost {lost} bytes")
   }
 
-  var line = Receiver.new(limit: 1000)
-  for piece in stream.chunks(7) { show(line.receive(piece)) }
-  show(line.quiet())
-  Console.print("passed over {line.passed_over} bytes")
+  var receiver = Receiver.new(limit: 1000)
+  for piece in stream.chunks(7) { show(receiver.receive(piece)) }
+  show(receiver.quiet())
+  Console.print("passed over {receiver.passed_over} bytes")
 }
 
 fn main() {

@@ -11,9 +11,9 @@ import relaysum/search_laws { search_resumes }
 pub fn call_both(edit relay: LineRelay, piece: [u8]?) -> (List<receiver.Report>, List<Report>) {
   claim are_reports_for(receiver.as_findings(result.0), result.1)
 
-  var line = copy relay.receiver
-  bytes = piece else return (line.quiet(), relay.quiet())
-  (line.receive(bytes), relay.receive(bytes))
+  var receiver = copy relay.receiver
+  bytes = piece else return (receiver.quiet(), relay.quiet())
+  (receiver.receive(bytes), relay.receive(bytes))
 }
 
 // However bytes are cut into pieces, the reports are those for one search of them all.
@@ -80,13 +80,13 @@ pub fn arrives_with_one_hop(payload: [u8], limit: Size) -> Bool {
   require 10 + payload.size <= min(limit, 4_294_967_291)
   claim succeeds and result
 
-  var relay = LineRelay.new(limit), line = Receiver.new(limit)
+  var relay = LineRelay.new(limit), receiver = Receiver.new(limit)
   came = frame.wrap(message.seal(payload))
   proof lone_frame_is_delivered(relay.receiver.line(came, is_quiet: false), 0, payload)
   [report] = relay.receive(came) else return false
   :send(sent) = report.outcome else return false
-  proof lone_frame_is_delivered(line.line(sent, is_quiet: false), 1, payload)
-  [arrival] = line.receive(sent) else return false
+  proof lone_frame_is_delivered(receiver.line(sent, is_quiet: false), 1, payload)
+  [arrival] = receiver.receive(sent) else return false
   arrival.outcome is :delivered(1, arrived) and arrived == payload
 }
 
