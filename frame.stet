@@ -6,6 +6,10 @@
 //   the rest         the message
 //
 // The first 14 bytes are the lead.
+//
+// Claims about frames write the format's numbers out: 10 for a message's header, 14 for the lead
+// and 24 for both. If they used the code's constants, a wrong constant would change the code and
+// its claims together, and the proofs would still pass.
 
 pub module
 

@@ -1,4 +1,7 @@
 // Finds the frames in a stream whose bytes arrive in pieces, and may be changed, lost or added.
+//
+// The claims write 8, 10 and 14 where the code has `checksum_size`, `header_size` and `lead_size`,
+// so that a wrong constant fails a proof instead of changing the claim too.
 
 pub module
 
