@@ -2,7 +2,7 @@ import ./frame
 import ./message
 import ./plain
 
-// The ticket's F(p).
+// The frame of a newly sealed payload, which has made no hops.
 pub fn framed(payload: [u8]) -> List<u8> { frame.wrap(message.seal(payload)) }
 
 // A lead with the right checksum, whatever the size and the marker are.

@@ -126,7 +126,8 @@ test "a relay adds a hop to what's delivered, and loses only what's out of hops"
   expect deliveries(sent(relay_all([stream]))) == raised.filter(((hops, _)) => hops <= 65_535)
 }
 
-// The ticket's rule for one of a receiver's reports, which relays the frame's own bytes once.
+// What a relay should make of one of a receiver's reports. A delivered frame goes on as
+// `frame.relay` leaves its own bytes, unless it's out of hops, and any other keeps its reason.
 fn model(stream: [u8], report: receiver.Report) -> Outcome {
   match report.outcome {
     :delivered(_, payload) => {

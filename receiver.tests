@@ -149,8 +149,9 @@ test "a limit may be smaller or larger than any message" {
   expect lax.quiet() == [undelivered(14, :cut_short)]
 }
 
-// The ticket's rules, applied afresh to all that has come since the line was last quiet, which was
-// at the offset `start`. Returns the reports, and how many of these bytes were passed over.
+// A slow search, which tries each offset for a good lead and skips only a delivered frame. It's run
+// afresh on all that has come since the line was last quiet, which was at the offset `start`.
+// Returns the reports, and how many of these bytes were passed over.
 fn model(stream: [u8], start: Int, limit: Int, is_quiet: Bool) -> (List<Report>, Int) {
   var reports = List<Report>(), at = 0, passed_over = 0
   while at < stream.size {
