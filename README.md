@@ -1,9 +1,18 @@
 # relaysum
-A Fletcher-style checksum that a relay can correct without rereading the payload. Each relay on a conveyor raises a message's hop count and patches the checksum in a few nanoseconds, and the receiver checks the whole message once. It guards against accidental damage only, since anyone can forge it.
+This Stet package protects messages that pass through many relays, as they do along a simulated mine conveyor. The sender seals a message with a Fletcher-style checksum. Each relay raises the message's hop count and corrects the checksum in a few nanoseconds, without rereading the payload. At the far end, the whole message is checked once.
 
-Add it to a Stet program with `stet add PATH mine/relaysum`, where PATH is this folder.
+The checksum guards against accidental damage only, since anyone can forge it.
 
-## Messages
+It's proved that an undamaged message arrives as it was sent, through up to 65,535 relays, and that no relay makes a failing message pass. It's also proved that changing any one or two bytes in place makes a message of up to about 4 GB fail its check, if no relay comes between the changes. Other damage can go unnoticed. Speed, real memory use and the machine code are only tested or measured. [What's proved](#whats-proved) and the section after it have the exact terms.
+
+## Getting started
+Make a program and add the package to it, where PATH is this folder's full path.
+
+    stet new belt tool empty
+    cd belt
+    stet add PATH mine/relaysum
+
+Put this in src/main.stet. It seals a message, passes it through 48 relays and opens it.
 ```stet
 import mine/relaysum/message
 
@@ -15,14 +24,31 @@ fn main() {
   Console.print("{contents.payload.utf8_lossy()}, after {contents.hops} hops")
 }
 ```
+`stet run` then prints `belt 4: 310 t/h, after 48 hops`. Each of the other examples below is a whole src/main.stet too.
+
+For a longer example, run `stet run demo/main.stet` in this folder. It sends three messages through 48 relays, and damages two on the way. Then it sends three frames over a line that loses bytes from two, and recovers the one between them.
+
+## Which relay to use
+There are four relays, and each adds one hop. A *message* is a payload behind its checksum and hop count. A *frame* is a message behind a lead that gives its size, so that it can be found in a stream of bytes.
+
+| When | Use | Does it check the payload? |
+|-|-|-|
+| You have one whole message. | [`message.relay`](#messages) | No |
+| You have one whole message, and want to add to it, as to record its route. | [`message.relay_with_tag`](#tags) | No |
+| You have a frame, or its first 24 bytes, and know for certain where it starts and ends. | [`frame.relay`](#frames) | No |
+| You have a stream of frames from a line that may lose, add or change bytes. | [`LineRelay`](#relaying-on-a-line-that-may-lose-bytes) | Yes |
+
+The first three never read the payload, so they pass a damaged message on for the far end to refuse. Don't use `frame.relay` to walk along a stream that may lose bytes, since it then harms intact frames with no warning.
+
+## Messages
 A message is 8 bytes of checksum, 2 bytes of hop count and then the payload, with big-endian numbers. The checksum covers the hop count and the payload.
 
 | Call | What it does |
 |-|-|
-| `seal(payload)` | Returns a message that has made no hops. |
-| `relay(edit bytes)` | Raises the hop count and patches the checksum. It fails with `:too_short`, or with `:too_many_hops` after 65,535. It doesn't look for damage. |
-| `relay_with_tag(edit bytes, tag)` | Does the same, and puts `tag` at the end of the payload. It fails as `relay` does, and then adds no tag. `bytes` has to be a `List<u8>`, since it grows. |
-| `open(bytes)` | Returns the hop count and the payload, or fails with `:too_short` or `:damaged`. |
+| `seal(payload)` | It returns a message that has made no hops. |
+| `relay(edit bytes)` | It raises the hop count and patches the checksum. It fails with `:too_short`, or with `:too_many_hops` after 65,535. It doesn't look for damage. |
+| `relay_with_tag(edit bytes, tag)` | It does the same, and puts `tag` at the end of the payload. It fails as `relay` does, and then adds no tag. `bytes` has to be a `List<u8>`, since it grows. |
+| `open(bytes)` | It returns the hop count and the payload, or fails with `:too_short` or `:damaged`. |
 
 ## Tags
 To record a message's route, a relay can add a tag, such as its own number.
@@ -41,6 +67,8 @@ fn main() {
 }
 ```
 A tag is any bytes, of any size, and an empty one only counts the hop. Nothing marks where a tag starts, so give yours a fixed size or a separator.
+
+**Keep the byte C3 out of a route's tags.** Every frame starts with C3, so if a line loses that byte from a tag, the next frame's first byte can fill the gap. That can deliver a wrong route and lose the next frame. For example, a frame with the tags `c3 c2 c4` that loses its `c3` is delivered with the route `c2 c4 c3`, and the intact frame straight after it gets no report.
 
 Only a whole message can be tagged, so tag it before you frame it. Its tags count towards a receiver's limit.
 
@@ -76,12 +104,12 @@ A frame is a lead of 14 bytes and then the message. The lead is C3 5A, the messa
 
 | Call | What it does |
 |-|-|
-| `frame.wrap(bytes)` | Returns a message's frame, without checking the message. It fails with `:too_short` or `:too_large`. |
-| `frame.relay(edit bytes)` | Is only for a frame whose bounds are known (see below). It relays the frame by its first 24 bytes, and returns the payload's size, which is how many bytes follow them. It fails with `:too_short`, `:bad_lead` or `:too_many_hops`, in that order, and then changes nothing. |
-| `Receiver.new(limit)` | Returns a receiver that accepts messages of up to `limit` bytes, counting their 10-byte header. |
-| `receiver.receive(piece)` | Takes the stream's next bytes, and returns the reports that they settle. |
-| `receiver.quiet()` | Says that the line has gone quiet. It finishes the search, returns the remaining reports and keeps no bytes. Offsets go on counting. |
-| `receiver.passed_over` | How many bytes have been passed over. When the line is quiet, that's every byte that wasn't in a delivered frame. |
+| `frame.wrap(bytes)` | It returns a message's frame, without checking the message. It fails with `:too_short` or `:too_large`. |
+| `frame.relay(edit bytes)` | It is only for a frame whose bounds are known (see below). It relays the frame by its first 24 bytes, and returns the payload's size, which is how many bytes follow them. It fails with `:too_short`, `:bad_lead` or `:too_many_hops`, in that order, and then changes nothing. |
+| `Receiver.new(limit)` | It returns a receiver that accepts messages of up to `limit` bytes, counting their 10-byte header. |
+| `receiver.receive(piece)` | It takes the stream's next bytes, and returns the reports that they settle. |
+| `receiver.quiet()` | It says that the line has gone quiet. It finishes the search, returns the remaining reports and keeps no bytes. Offsets go on counting. |
+| `receiver.passed_over` | This is how many bytes have been passed over. When the line is quiet, that's every byte that wasn't in a delivered frame. |
 
 A receiver passes over bytes until a good lead starts. Each report has that `offset` in the stream, counted from 0, and an `outcome`. They come in order of offset, each as soon as it and all earlier ones are settled.
 
@@ -144,9 +172,9 @@ fn main() {
 
 | Call | What it does |
 |-|-|
-| `LineRelay.new(limit)` | Returns a relay that passes on messages of up to `limit` bytes, counting their 10-byte header. |
-| `relay.receive(piece)`, `relay.quiet()` | Return a report for each one that a receiver would, at the same call and with the same `offset`. |
-| `relay.receiver.passed_over` | How many bytes its receiver has passed over. Only this shows a frame with a damaged lead, which gets no report and doesn't go on. |
+| `LineRelay.new(limit)` | It returns a relay that passes on messages of up to `limit` bytes, counting their 10-byte header. |
+| `relay.receive(piece)`, `relay.quiet()` | They return a report for each one that a receiver would, at the same call and with the same `offset`. |
+| `relay.receiver.passed_over` | This is how many bytes its receiver has passed over. Only this shows a frame with a damaged lead, which gets no report and doesn't go on. |
 
 | Outcome | When |
 |-|-|
@@ -156,10 +184,13 @@ fn main() {
 
 A frame only goes on once it's whole, and what's said above of a receiver's search holds here too. So call `quiet` when the line goes quiet, or a frame that lost bytes may hold back later ones. Between calls, a relay keeps nothing but its receiver.
 
-## The demo
-`stet run demo/main.stet` sends three messages through 48 relays, and damages two on the way. Then it sends three frames over a line that loses bytes from two, and recovers the one between them.
+## Memory
+The memory of a receiver or a `LineRelay` depends on its limit and on the largest piece that you give it, and not on the stream's length.
+
+**One large piece of small frames takes several times its size in memory,** since the call returns a report for every frame at once. For 250 MB of 25-byte frames, a receiver peaked at about 1.0 GB and a `LineRelay` at about 1.5 GB, counting the piece. So if you replay a whole capture, give it in smaller pieces.
 
 ## A layout of your own
+If this package's messages don't suit you, you can sum and patch any bytes yourself.
 ```stet
 import mine/relaysum
 
@@ -172,10 +203,10 @@ fn main() {
 
 | Call | What it does |
 |-|-|
-| `sum(bytes)` | Returns a `Checksum`, whose two sums are `low` and `high`. It shares a mebibyte or more among the cores. |
-| `checksum.extended(bytes)` | Sums the next piece of a message, on the caller's thread. Start from `empty`. |
-| `checksum.patched(old_bytes, new_bytes, at, message_size)` | Corrects both sums for a changed field. Pass the bytes that the field really held. It panics if the two sizes differ, or if the field isn't inside the message. |
-| `checksum.bits()`, `Checksum.from_bits(n)` | Converts to and from a u64. `from_bits` returns none if a half is too large to be a sum. |
+| `sum(bytes)` | It returns a `Checksum`, whose two sums are `low` and `high`. It shares a mebibyte or more among the cores. |
+| `checksum.extended(bytes)` | It sums the next piece of a message, on the caller's thread. Start from `empty`. |
+| `checksum.patched(old_bytes, new_bytes, at, message_size)` | It corrects both sums for a changed field. Pass the bytes that the field really held. It panics if the two sizes differ, or if the field isn't inside the message. |
+| `checksum.bits()`, `Checksum.from_bits(n)` | It converts to and from a u64. `from_bits` returns none if a half is too large to be a sum. |
 
 Only `sum` starts threads, which adds about 1 MB to a program's memory. To do without them, or under a `claim never allocates`, write `empty.extended(bytes)`.
 
@@ -207,9 +238,9 @@ These are from one run of test/noisy_line.sh, where a receiver or a `LineRelay` 
 | Seven million leads in a row, each for ten megabytes that never came | 0.4 s | 0.4 s |
 
 ## What's proved
-plain.stet defines the checksum, and reduces after every byte. The proofs are about the tuned code that you call, for every input. proved/ states the main rules in a caller's terms.
+plain.stet defines the checksum, and reduces after every byte. The proofs are about the tuned code that you call, for every input. The folder proved/ states the rules in a caller's terms, with a file for each topic.
 
-Your own claims can rely on the rules for relaying and tagging, and your release then proves them again. proved/ shows how to state them, and test/importer.sh releases them in a separate project. The modules `search` and `search_laws` are public only for such claims.
+Your own claims can rely on the rules for relaying and tagging, and your release then proves them again. The files in proved/ that import `relaysum` by name show how to state them, and test/importer.sh releases those in a separate project. The modules `search` and `search_laws` are public only for such claims.
 
 **Summing**
 - `sum` and `extended` give exactly plain.stet's sums, on one thread or on the cores, whole or in pieces.
@@ -219,14 +250,14 @@ Your own claims can rely on the rules for relaying and tagging, and your release
 **Patching**
 - `patched` turns a message's checksum into exactly the changed message's, for any field and any size of message. It turns a wrong checksum into a wrong one. Both hold only if you pass the field's real bytes and place, and the message's real size, which it can't check.
 - It always finishes, never allocates, and never panics if the field's sizes and place are valid.
-- A field of 1 to 16 bytes always takes the fast path, whatever the message's size.
+- A field of 1 to 16 bytes always takes the fast path, which has no loop, whatever the message's size.
 
 **Messages**
 - `seal` makes a message that passes its check, and `open` accepts exactly those that do. After up to 65,535 relays, `open` returns the payload that was sealed and the number of hops.
 - A message passes its check after any number of relays exactly if it did before, whatever its bytes are.
 - `relay` raises the hop count by one and leaves the payload alone. It refuses only a message that's too short or has made 65,535 hops, and then changes nothing.
 - `open` and `relay` fail with `:too_short` exactly when there's no whole header. Any other refusal is `:damaged` from `open`, or `:too_many_hops` from `relay`.
-- Whatever the payload's size, `relay` takes its fast path unless the hop count's last byte carries, `low` wraps or a stored sum is too large to be real.
+- Whatever the payload's size, `relay` takes its fast path unless the hop count's last byte carries, `low` wraps or a stored sum is too large to be real. That path only adds to the two sums and the hop count.
 - `seal`, `relay` and `open` always finish and never panic, and `relay` and `open` never allocate.
 
 **Tagging**
@@ -278,3 +309,16 @@ The proofs trust Stet's compiler, its standard library, and that a parallel loop
 - A receiver's time is only measured. test/noisy_line.sh allows 20 s for each of the streams above. Its real memory, which includes spare capacity and the reports, was measured by hand.
 - A `LineRelay`'s time is only measured too, on the same streams. The script also fails if a frame's last hop takes 1.5 times as long as its first. No claim covers a relay's memory, which was measured by hand: it's a receiver's, and during a call its own reports and two more copies of one frame.
 - The largest frame takes about 17 GB of memory to try, so no script runs it. `stet build checks/noisy_line.stet -o tmp/noisy_line && tmp/noisy_line largest` does.
+
+## Working on the package
+A change has to pass `stet prove --thorough`, and then `stet test --thorough --scripts`. NOTES.md has the rules that must always hold.
+
+| Where | What's there |
+|-|-|
+| relaysum.stet, message.stet, frame.stet, receiver.stet, line_relay.stet | These have the public calls, each with its own claims. The message_*.stet files are parts of message.stet. |
+| deferred.stet, rows.stet, parts.stet, dots.stet, patch.stet, backlog.stet | These are the tuned code behind those calls, and its proofs. |
+| plain.stet, plain_patch.stet, search.stet | These are the definitions that the tuned code is proved to follow. Never merge one with the code that it checks. |
+| checksum_laws.stet, message_laws.stet, search_laws.stet, search_lemmas.stet | These have the lemmas that other proofs cite. |
+| proved/ | Every rule in a caller's terms that isn't a claim on one call goes here, and proved.stet lists the files. |
+| test/, checks/ | The scripts in test/ release an importer, and run the full-size programs in checks/. |
+| bench/, support/ | bench/ has the benchmark, and support/ has the helpers that it shares with the tests and checks. |
