@@ -162,8 +162,9 @@ inline fn Receiver.is_waiting_for_lead(self, is_quiet: Bool) -> Bool {
 // if that has to wait for more bytes.
 inline fn Receiver.outcome(edit self, size: MessageSize, is_quiet: Bool) -> Outcome? {
   spec verdict = search.verdict((old self).line([], is_quiet), old @offset)
-  proved require frame.message_size(@backlog.bytes()) == size
-  claim if result is some(outcome) { outcome.verdict() == verdict } else { verdict is :unsettled }
+  claim if frame.message_size((old @backlog).bytes()) == size {
+    if result is some(outcome) { outcome.verdict() == verdict } else { verdict is :unsettled }
+  }
 
   if size > @limit { return :too_large }
   if @backlog.bytes().size >= lead_size + size { return opened(edit @backlog, lead_size + size) }
